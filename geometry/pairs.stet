@@ -1,0 +1,144 @@
+// Finds the spheres that overlap, in time proportional to their number, whatever their sizes.
+
+import vectors { Axis, vec3 }
+import ./container { Container, Point }
+
+pub data Sphere { center: Point, radius: F64 }
+
+// Wraparound walls tile space with copies of the box. An image names one of those copies, by how
+// many boxes away it is along each axis.
+pub data Image { x: i8 = 0, y: i8 = 0, z: i8 = 0 }
+
+pub inline fn Image.offset(self, lengths: Point) -> Point {
+  vec3(F64(@x), F64(@y), F64(@z)).times(lengths)
+}
+
+pub fn Image.opposite(self) -> Image { Image { x: -@x, y: -@y, z: -@z } }
+
+// The first sphere overlaps this image of the second. In a small box, two spheres can meet through
+// several images, and a sphere can meet itself.
+pub data Pair { first: u32, second: u32, image: Image }
+
+// Returns each pair that overlaps or touches, once. The centers have to be in the box.
+pub fn overlapping(box: Container, spheres: [Sphere]) -> List<Pair> {
+  grid = Grid(box, spheres)
+  var pairs = List<Pair>()
+  for at in 0..grid.members.size { grid.add_pairs_of(at, edit pairs) }
+  pairs
+}
+
+// The spheres, sorted by the cell that holds each center. Cell c has the members from starts[c] up
+// to starts[c + 1].
+type Grid { lengths: Point, rulers: [Ruler; 3], starts: List<Int>, members: List<Member> }
+type Member { sphere: Sphere, index: u32 }
+
+// How one axis is cut into cells.
+type Ruler { cells: Int = 1, cells_per_length: F64 = 0.0, wraps: Bool = false }
+
+// Neighboring cells along one axis, all in the same image of the box.
+type Span { low: Int, high: Int, image: i8 }
+
+fn Grid.new(box: Container, spheres: [Sphere]) -> Grid {
+  [x, y, z] = rulers_for(box, spheres.size)
+  cells = spheres.map(sphere => {
+    center = sphere.center
+    (z.cell_of(center.z) * y.cells + y.cell_of(center.y)) * x.cells + x.cell_of(center.x)
+  })
+
+  // This is a counting sort. Each start begins at the end of its cell, and moves down as it fills.
+  var starts = List.filled(x.cells * y.cells * z.cells + 1, 0)
+  for cell in cells { starts[cell] += 1 }
+  for cell in 1..starts.size { starts[cell] += starts[cell - 1] }
+
+  var members = spheres.map(sphere => Member { sphere, index: 0 })
+  for index, cell in cells {
+    starts[cell] -= 1
+    members[starts[cell]] = Member { sphere: spheres[index], index: u32(index) }
+  }
+
+  Grid { lengths: box.lengths(), rulers: [x, y, z], starts, members }
+}
+
+// Cuts the box into about one cell for each sphere. The short sides go first, so that the cells
+// that don't fit across a thin box are left for its long sides.
+fn rulers_for(box: Container, sphere_count: Int) -> [Ruler; 3] {
+  axes = List.filled_by(box.dimensions(), axis => Axis(axis))
+  var rulers = [Ruler {}; 3], volume_left = box.volume(), cells_left = F64(sphere_count)
+  for done, axis in axes.sorted_by(axis => box.side(axis).length) {
+    side = box.side(axis)
+    edge = (volume_left / cells_left).pow(1.0 / F64(axes.size - done))
+    cells = (side.length / edge).floor().to_int_clamped(1, max(sphere_count, 1))
+    rulers[axis] = Ruler {
+      cells,
+      cells_per_length: F64(cells) / side.length,
+      wraps: side.walls is :wraparound,
+    }
+
+    volume_left /= side.length
+    cells_left /= F64(cells)
+  }
+
+  rulers
+}
+
+// A position on a wall, or beyond it, belongs to the cell at that wall.
+fn Ruler.cell_of(self, position: F64) -> Int {
+  (position * @cells_per_length).to_int_clamped(0, @cells - 1)
+}
+
+// Visits the cells within reach of a position.
+inline fn Ruler.each_span(self, position: F64, reach: F64, visit: fn(Span)) {
+  var low = @cell_of(position - reach), high = @cell_of(position + reach), image: i8 = 0
+  if @wraps {
+    low = @unwrapped_cell_of(position - reach)
+    high = @unwrapped_cell_of(position + reach)
+  }
+
+  while low < 0 {
+    (low, high, image) = (low + @cells, high + @cells, image - 1)
+  }
+
+  while high >= 0 {
+    visit(Span { low: max(low, 0), high: min(high, @cells - 1), image })
+    (low, high, image) = (low - @cells, high - @cells, image + 1)
+  }
+}
+
+fn Ruler.unwrapped_cell_of(self, position: F64) -> Int {
+  (position * @cells_per_length).floor().to_int() else panic("a position isn't finite")
+}
+
+// Each pair is found from its larger sphere, so a small one never has to search far.
+fn Grid.add_pairs_of(self, at: Int, edit pairs: List<Pair>) {
+  Member { sphere: Sphere { center, radius }, index: first } = @members[at]
+  [x, y, z] = @rulers
+  z.each_span(center.z, 2.0 * radius, layers => {
+    y.each_span(center.y, 2.0 * radius, rows => {
+      x.each_span(center.x, 2.0 * radius, columns => {
+        image = Image { x: columns.image, y: rows.image, z: layers.image }
+        origin = center - image.offset(@lengths)
+        for layer in layers.low..=layers.high {
+          for row in rows.low..=rows.high {
+            row_start = (layer * y.cells + row) * x.cells
+            for other in @members[
+              @starts[row_start + columns.low]..@starts[row_start + columns.high + 1]
+            ] {
+              reach = radius + other.sphere.radius
+              if (other.sphere.center - origin).length_squared() > reach * reach { continue }
+              if finds(@members[at], other, image) {
+                pairs.push(Pair { first, second: other.index, image })
+              }
+            }
+          }
+        }
+      })
+    })
+  })
+}
+
+// Of the two ways to see a pair, exactly one passes. A sphere doesn't pair with its very self.
+fn finds(finder: Member, other: Member, image: Image) -> Bool {
+  if finder.index == other.index { return (image.x, image.y, image.z) > (0, 0, 0) }
+  if finder.sphere.radius == other.sphere.radius { return finder.index < other.index }
+  finder.sphere.radius > other.sphere.radius
+}

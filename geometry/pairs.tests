@@ -1,0 +1,58 @@
+import random
+import ./samples
+
+// Lists each overlap from both of its ends, by trying every pair in every image.
+fn plain_overlaps(box: Container, spheres: [Sphere]) -> List<(Int, Int, F64, F64, F64)> {
+  var found = List<(Int, Int, F64, F64, F64)>()
+  for offset in samples.offsets(box, 2) {
+    for i, a in spheres {
+      for j, b in spheres {
+        if i == j and offset.length() == 0.0 { continue }
+        if (b.center + offset - a.center).length() <= a.radius + b.radius {
+          found.push((i, j, offset.x, offset.y, offset.z))
+        }
+      }
+    }
+  }
+
+  found
+}
+
+test "the grid finds the same pairs as trying them all" (seed: u32) {
+  var rng = random.new(seed)
+  box = samples.random_box(edit rng)
+  count = rng.below(40)
+  sizes = samples.random_sizes(edit rng, count)
+  scale = rng.float() * container.shortest_side(box) / (sizes.max() else 1.0)
+  spheres = sizes.map(size => Sphere {
+    center: container.point_by(box, axis => rng.float() * box.side(axis).length),
+    radius: size * scale,
+  })
+
+  var found = List<(Int, Int, F64, F64, F64)>()
+  for pair in overlapping(box, spheres) {
+    there = pair.image.offset(box.lengths())
+    back = pair.image.opposite().offset(box.lengths())
+    found.push((pair.first, pair.second, there.x, there.y, there.z))
+    found.push((pair.second, pair.first, back.x, back.y, back.z))
+  }
+
+  expect found.sorted() == plain_overlaps(box, spheres).sorted()
+}
+
+test "spheres in opposite corners meet only across wraparound walls" {
+  spheres = [
+    Sphere { center: vec3(0.0, 0.0, 0.0), radius: 0.2 },
+    Sphere { center: vec3(3.9, 3.9, 0.0), radius: 0.1 },
+  ]
+
+  expect overlapping(Container.rectangle(4.0, 4.0, :solid), spheres).is_empty()
+  expect overlapping(Container.rectangle(4.0, 4.0, :wraparound), spheres)
+    == [Pair { first: 0, second: 1, image: Image { x: -1, y: -1 } }]
+}
+
+test "a thin box has no more cells than spheres" {
+  rulers = rulers_for(Container.cuboid(1e6, 1.0, 1e3, :solid), 4_000)
+  expect rulers[1].cells == 1
+  expect 1_000 <= rulers[0].cells * rulers[2].cells <= 4_000
+}

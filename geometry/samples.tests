@@ -1,0 +1,41 @@
+// Random boxes and sizes for the tests, and plain geometry that shares nothing with the package's.
+
+import random { Rng }
+import vectors { vec3 }
+import ./container { Container, Point, Side }
+
+// Returns a box of either dimension, with any mix of walls. It may be 16 times as long as it's
+// wide.
+pub fn random_box(edit rng: Rng) -> Container {
+  x = random_side(edit rng)
+  y = random_side(edit rng)
+  Container { x, y, z: if rng.chance(0.5) { random_side(edit rng) } else { none } }
+}
+
+fn random_side(edit rng: Rng) -> Side {
+  length = (4.0 * rng.float()).exp2()
+  Side { length, walls: if rng.chance(0.5) { :solid } else { :wraparound } }
+}
+
+// Returns sizes that are all equal, or differ by up to 2, 8 or 256 times.
+pub fn random_sizes(edit rng: Rng, count: Size) -> List<F64> {
+  octaves = [0.0, 1.0, 3.0, 8.0][rng.below(4)]
+  List.filled_by(count, _ => (octaves * rng.float()).exp2())
+}
+
+// Returns the offset to each copy of the box that's at most `furthest` boxes away along each axis.
+pub fn offsets(box: Container, furthest: Size) -> List<Point> {
+  var all = List<Point>()
+  for x in offsets_along(box.x, furthest) {
+    for y in offsets_along(box.y, furthest) {
+      for z in offsets_along(box.z, furthest) { all.push(vec3(x, y, z)) }
+    }
+  }
+
+  all
+}
+
+fn offsets_along(side: Side?, furthest: Size) -> List<F64> {
+  some(Side { length, walls: :wraparound }) = side else return [0.0]
+  List.filled_by(2 * furthest + 1, at => F64(at - furthest) * length)
+}
