@@ -79,3 +79,35 @@ pub fn wrapped(box: Container, point: Point) -> Point {
     }
   })
 }
+
+// The low wall of an axis is at 0, and the high one is at the side's length.
+pub type End = low | high
+
+pub data Wall { axis: Axis, end: End }
+
+pub fn Container.solid_walls(self) -> List<Wall> {
+  var walls = List<Wall>()
+  for axis in 0..@dimensions() {
+    if @side(axis).walls is :solid {
+      walls.extend([Wall { axis, end: :low }, Wall { axis, end: :high }])
+    }
+  }
+
+  walls
+}
+
+// Returns the unit vector that points from inside the box straight at this wall.
+pub fn Wall.direction(self) -> Point {
+  sign = if @end is :low { -1.0 } else { 1.0 }
+  match @axis {
+    0 => vec3(sign, 0.0, 0.0)
+    1 => vec3(0.0, sign, 0.0)
+    else => vec3(0.0, 0.0, sign)
+  }
+}
+
+// Returns how far a point is from a wall, which is negative if it's outside.
+pub fn Container.distance_to(self, wall: Wall, point: Point) -> F64 {
+  position = point.component(wall.axis)
+  if wall.end is :low { position } else { @side(wall.axis).length - position }
+}

@@ -1,0 +1,107 @@
+import random
+import vectors { vec3 }
+import ../geometry/samples
+
+fn disk(x: F64, speed: F64) -> Body {
+  Body { center: vec3(x, 5.0, 0.0), velocity: vec3(speed, 0.0, 0.0), size: 1.0 }
+}
+
+const steady = Plan { scale: 1.0, rate: 0.0, duration: 2.0, collision_limit: 9, leash: 4.0 }
+
+test "two disks trade velocities across a wrapped edge" {
+  var bodies = [disk(2.0, -1.0), disk(9.0, 0.0)]
+  report = play(Container.rectangle(10.0, 10.0, :wraparound), edit bodies, steady)
+  expect report == Report { elapsed: 2.0, collisions: 1, reached_collision_limit: false }
+  expect bodies == [disk(1.0, 0.0), disk(8.0, -1.0)]
+}
+
+test "a resting disk pushes itself off a wall as it swells" {
+  var bodies = [disk(1.5, 0.0)]
+  _ = play(Container.rectangle(10.0, 10.0, :solid), edit bodies, Plan { ..steady, rate: 0.5 })
+  expect bodies == [disk(2.5, 1.0)]
+}
+
+test "a round stops before a collision that it can't afford" {
+  var bodies = [disk(2.0, -1.0)]
+  report = play(Container.rectangle(10.0, 10.0, :solid), edit bodies, Plan {
+    ..steady,
+    collision_limit: 0,
+  })
+
+  expect report == Report { elapsed: 0.5, collisions: 0, reached_collision_limit: true }
+  expect bodies == [disk(1.5, -1.0)]
+}
+
+test "a round stops when a grain reaches the end of its leash" {
+  var bodies = [disk(8.0, 4.0)]
+  report = play(Container.rectangle(10.0, 10.0, :wraparound), edit bodies, steady)
+  expect report.elapsed == 1.0 and bodies == [disk(2.0, 4.0)]
+}
+
+// A plain version, which steps every grain to the next collision of any pair or wall. It finds each
+// time by the textbook's formula. Returns the number of collisions.
+fn play_plainly(box: Container, edit bodies: [Body], plan: Plan, until: F64) -> Int {
+  var now = 0.0, collisions = 0
+  loop {
+    scale = plan.scale + plan.rate * now
+    var wait = until - now, pushes = List<(Int, Point)>()
+    for i, one in bodies {
+      for axis in 0..box.dimensions() {
+        if box.side(axis).walls is :wraparound { continue }
+        unit = vec3(F64(Int(axis == 0)), F64(Int(axis == 1)), F64(Int(axis == 2)))
+        for (outward, place) in [(unit.scale(-1.0), 0.0), (unit, box.side(axis).length)] {
+          speed = one.velocity.dot(outward) + one.size * plan.rate
+          time = (place - one.center.dot(outward) - one.size * scale) / speed
+          if speed > 0.0 and time < wait {
+            (wait, pushes) = (time, [(i, outward.scale(-2.0 * speed))])
+          }
+        }
+      }
+
+      for j, other in bodies[..i] {
+        for offset in samples.offsets(box, 2) {
+          apart = other.center + offset - one.center
+          velocity = other.velocity - one.velocity
+          (reach, growth) = ((one.size + other.size) * scale, (one.size + other.size) * plan.rate)
+          a = velocity.dot(velocity) - growth * growth
+          b = apart.dot(velocity) - reach * growth
+          time = (-b - (b * b - a * (apart.dot(apart) - reach * reach)).sqrt()) / a
+          if not (0.0 <= time < wait) { continue }
+          normal = (apart + velocity.scale(time)).normalize_or_zero()
+          push = normal.scale(growth - velocity.dot(normal))
+          (wait, pushes) = (time, [(j, push), (i, push.scale(-1.0))])
+        }
+      }
+    }
+
+    for edit body in bodies { body.center = body.center + body.velocity.scale(wait) }
+    if pushes.is_empty() { return collisions }
+    for (grain, push) in pushes { bodies[grain].velocity = bodies[grain].velocity + push }
+    now += wait
+    collisions += 1
+  }
+}
+
+test "a round has the same collisions as the plain version" (seed: u32) {
+  var rng = random.new(seed)
+  box = samples.random_box(edit rng)
+  side = container.shortest_side(box)
+  count = 1 + rng.below(10)
+  var bodies = samples.random_sizes(edit rng, count).map(size => Body {
+    center: container.point_by(box, axis => rng.float() * box.side(axis).length),
+    velocity: container.point_by(box, _ => 0.3 * rng.normal()),
+    size,
+  })
+
+  // Rounding errors multiply with each collision, so the two can only be compared for a few.
+  rate = 0.45 / (bodies.map(body => body.size).max() else 1.0)
+  plan = Plan { scale: 0.0, rate, duration: side, collision_limit: 20, leash: side / 2.0 }
+  var expected = copy bodies
+  report = play(box, edit bodies, plan)
+  expect play_plainly(box, edit expected, plan, report.elapsed) == report.collisions
+  for grain, body in bodies {
+    expect (body.velocity - expected[grain].velocity).length() < 1e-6
+    expect samples.offsets(box, 1)
+      .any(offset => (body.center + offset - expected[grain].center).length() < 1e-6)
+  }
+}
