@@ -1,0 +1,161 @@
+// The Lubachevsky-Stillinger method: scatters points, and plays rounds of collisions as they swell.
+//
+// Speeds are measured against the grains' thermal speed, which is set back to 1 along each axis
+// before each round. The "mean grain" is one with the average volume.
+
+import math
+import random { Rng }
+import ../geometry/container { Container }
+import ./round { Body, Plan, Report }
+
+// A full round has this many collisions for each grain, and a few more so that a handful of grains
+// can't seem jammed by chance.
+const collisions_per_grain = 10
+const extra_collisions = 200
+
+// Below this density the grains are a thin gas, which keeps no trace of how fast it grew. So they
+// grow at least at the brisk speed, or slow growth could go on for ages with no collision to count.
+const dilute_density = 0.05
+const brisk_speed = 0.1
+
+// The longest leash, as a share of the distance between grains. A long one makes for few rounds,
+// and a short one for few neighbors.
+const longest_leash = 0.4
+
+// The shortest leash, as a share of the box. It's well above the rounding of a position.
+const shortest_leash = 1e-12
+
+pub data Rules { speed: F64, target_density: F64?, collision_budget: Int, jam_gap: F64 }
+
+// Grain i has the radius `sizes[i] * scale`.
+pub data Swollen { bodies: List<Body>, scale: F64, collisions: Int, is_out_of_budget: Bool }
+
+// Returns the scale at which a grain of size 1 spans the box, and so can grow no more.
+pub fn spanning_scale(box: Container) -> F64 { container.shortest_side(box) / 2.0 }
+
+// Returns the scale at which the grains' total volume would equal the box's.
+pub fn filling_scale(box: Container, sizes: [F64]) -> F64 {
+  volume = math.exact_sum(sizes.map(size => container.grain_volume(box, size)))
+  container.edge_of(box, box.volume() / volume)
+}
+
+// Swells the grains until one of the rules stops them. The largest size has to be 1.
+pub fn swell(box: Container, sizes: [F64], rules: Rules, edit rng: Rng) -> Swollen {
+  require sizes.size > 0, rules.collision_budget >= 0
+
+  claim result.bodies.size == sizes.size
+  claim 0 <= result.collisions <= rules.collision_budget
+  claim if result.is_out_of_budget { result.collisions == rules.collision_budget }
+
+  gauge = Gauge(box, sizes, rules)
+  var bodies = scatter(box, sizes, edit rng)
+  var scale = 0.0, collisions = 0, leash = gauge.longest_leash
+  loop {
+    reset_temperature(box, edit bodies)
+    plan = gauge.plan(scale, leash, rules.collision_budget - collisions)
+    report = round.play(box, edit bodies, plan)
+    collisions += report.collisions
+    scale = gauge.scale_after(plan, report)
+
+    is_out_of_budget = report.reached_collision_limit and collisions == rules.collision_budget
+    if is_out_of_budget or scale >= gauge.last_scale or gauge.has_jammed(plan, report) {
+      return Swollen { bodies, scale, collisions, is_out_of_budget }
+    }
+
+    leash = gauge.next_leash(leash, report)
+  }
+}
+
+fn scatter(box: Container, sizes: [F64], edit rng: Rng) -> List<Body> {
+  sizes.map(size => Body {
+    center: container.point_by(box, axis => rng.float() * box.side(axis).length),
+    velocity: container.point_by(box, _ => rng.normal()),
+    size,
+  })
+}
+
+// Takes out the heat that growth has put in.
+fn reset_temperature(box: Container, edit bodies: [Body]) {
+  energy = bodies.sum(body => body.velocity.length_squared())
+  factor = (F64(box.dimensions()) * F64(bodies.size) / energy).sqrt()
+  for edit body in bodies { body.velocity = body.velocity.scale(factor) }
+}
+
+// The measures of one run, by which its rounds are planned and judged.
+type Gauge {
+  rules: Rules,
+  grain_count: Size,
+  // The mean grain's diameter at a scale of 1.
+  mean_diameter: F64,
+  // Growth is brisk up to the first scale, and ends at the last.
+  brisk_scale: F64,
+  last_scale: F64,
+  longest_leash: F64,
+  shortest_leash: F64,
+}
+
+fn Gauge.new(box: Container, sizes: [F64], rules: Rules) -> Gauge {
+  filling = filling_scale(box, sizes)
+  spacing = container.edge_of(box, box.volume() / F64(sizes.size))
+  mean_radius = spacing / container.edge_of(box, container.grain_volume(box, filling))
+
+  // This aims a hair beyond the target, so that rounding can't leave the density below it.
+  target_scale = filling * container.edge_of(box, rules.target_density else 1.0) * (1.0 + 1e-14)
+  last_scale = min(target_scale, spanning_scale(box))
+
+  // A lone grain has nothing to settle among, and may have nothing to hit.
+  dilute_scale = if sizes.size == 1 {
+    filling
+  } else {
+    filling * container.edge_of(box, dilute_density)
+  }
+
+  Gauge {
+    rules,
+    grain_count: sizes.size,
+    mean_diameter: 2.0 * mean_radius,
+    brisk_scale: min(dilute_scale, last_scale),
+    last_scale,
+    longest_leash: longest_leash * min(spacing, container.shortest_side(box)),
+    shortest_leash: shortest_leash * container.longest_side(box),
+  }
+}
+
+fn Gauge.plan(self, scale: F64, leash: F64, collisions_left: Int) -> Plan {
+  speed = if scale < @brisk_scale { max(@rules.speed, brisk_speed) } else { @rules.speed }
+  rate = speed / @mean_diameter
+  Plan {
+    scale,
+    rate,
+    // Growth in a round also lengthens the neighbor lists, so it's kept to a part of the leash.
+    duration: min((@goal_from(scale) - scale) / rate, leash / max(4.0 * speed, 0.02)),
+    collision_limit: min(collisions_left, collisions_per_grain * @grain_count + extra_collisions),
+    leash,
+  }
+}
+
+// Returns the scale at which growth next changes its speed or ends.
+fn Gauge.goal_from(self, scale: F64) -> F64 {
+  if scale < @brisk_scale { @brisk_scale } else { @last_scale }
+}
+
+// A round that ran until its goal lands on it exactly, whatever the rounding.
+fn Gauge.scale_after(self, plan: Plan, report: Report) -> F64 {
+  goal = @goal_from(plan.scale)
+  if report.elapsed >= (goal - plan.scale) / plan.rate { return goal }
+  min(plan.scale + plan.rate * report.elapsed, goal)
+}
+
+// The grains have jammed when a full round hardly moves them, or doesn't swell them at all.
+fn Gauge.has_jammed(self, plan: Plan, report: Report) -> Bool {
+  if not report.reached_collision_limit { return false }
+  time_between_collisions = report.elapsed * F64(@grain_count) / F64(report.collisions) / 2.0
+  flight = time_between_collisions * max(1.0, @rules.speed)
+  flight < @rules.jam_gap * @mean_diameter * plan.scale or @scale_after(plan, report) == plan.scale
+}
+
+// The leash tightens as the grains are hemmed in, and loosens if it keeps cutting rounds short.
+fn Gauge.next_leash(self, leash: F64, report: Report) -> F64 {
+  factor = if report.reached_collision_limit { 0.9 } else { 1.2 }
+  min(max(leash * factor, @shortest_leash), @longest_leash)
+}
