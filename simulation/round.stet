@@ -161,11 +161,21 @@ fn Round.predict(edit self, grain: Int, now: F64) {
     }
   }
 
-  stray_time = now + motion.time_to_stray(center - @homes[grain], mover.velocity, @plan.leash)
-  imprecise_time = max(now, @longest_flight / mover.velocity.length())
-  deadline = min(@plan.duration, min(stray_time, imprecise_time))
-  @events[grain] = if now + wait < deadline { event } else { :round_over }
-  @schedule.set(grain, min(now + wait, deadline))
+  var due = now + wait
+  if due >= @plan.duration { (due, event) = (@plan.duration, :round_over) }
+
+  // A grain that's within its limits at both ends of a flight is within them all the way.
+  if (mover.center_at(due) - @homes[grain]).length_squared() > @plan.leash * @plan.leash {
+    to_stray = motion.time_to_stray(center - @homes[grain], mover.velocity, @plan.leash)
+    (due, event) = (min(due, now + to_stray), :round_over)
+  }
+
+  if mover.velocity.scale(due).length_squared() > @longest_flight * @longest_flight {
+    (due, event) = (max(now, @longest_flight / mover.velocity.length()), :round_over)
+  }
+
+  @events[grain] = event
+  @schedule.set(grain, due)
 }
 
 inline fn Round.approach(self, mover: Mover, neighbor: Neighbor, now: F64) -> Approach {

@@ -38,6 +38,14 @@ test "a round stops when a grain reaches the end of its leash" {
   expect report.elapsed == 1.0 and bodies == [disk(2.0, 4.0)]
 }
 
+test "a grain that's all but frozen doesn't end the round" {
+  var bodies = [disk(5.0, 3e-162)]
+  expect play(Container.rectangle(10.0, 10.0, :solid), edit bodies, Plan {
+    ..steady,
+    leash: 0.1,
+  }).elapsed == 2.0
+}
+
 // A plain version, which steps every grain to the next collision of any pair or wall. It finds each
 // time by the textbook's formula. Returns the number of collisions.
 fn play_plainly(box: Container, edit bodies: [Body], plan: Plan, until: F64) -> Int {

@@ -39,13 +39,23 @@ pub fn filling_scale(box: Container, sizes: [F64]) -> F64 {
   container.edge_of(box, box.volume() / volume)
 }
 
+// Returns the fraction of the box that the grains fill. It goes by their scale, since a tiny
+// grain's own volume can be too small for a float.
+pub fn density_at(box: Container, sizes: [F64], scale: F64) -> F64 {
+  (scale / filling_scale(box, sizes)).powi(box.dimensions())
+}
+
 // Swells the grains until one of the rules stops them. The largest size has to be 1.
 pub fn swell(box: Container, sizes: [F64], rules: Rules, edit rng: Rng) -> Swollen {
-  require sizes.size > 0, rules.collision_budget >= 0
+  require rules.collision_budget >= 0
 
   claim result.bodies.size == sizes.size
   claim 0 <= result.collisions <= rules.collision_budget
   claim if result.is_out_of_budget { result.collisions == rules.collision_budget }
+
+  if sizes.is_empty() {
+    return Swollen { bodies: [], scale: 0.0, collisions: 0, is_out_of_budget: false }
+  }
 
   gauge = Gauge(box, sizes, rules)
   var bodies = scatter(box, sizes, edit rng)

@@ -1,0 +1,154 @@
+import math { pi }
+import random
+import vectors { vec3 }
+import ./geometry/samples
+
+const square = Container.rectangle(1.0, 1.0, :solid)
+
+fn packed(sizes: [F64], box: Container, options: Options = Options {}, seed: Int = 1) -> Packing {
+  var rng = random.new(seed)
+  pack(sizes, box, edit rng, options)
+}
+
+// Checks a packing against the rules in NOTES.md, by brute force.
+fn expect_rules_hold(packing: Packing, sizes: [F64], box: Container, options: Options) {
+  grains = packing.grains
+  expect grains.size == sizes.size
+  for at, grain in grains {
+    expect grain.radius > 0.0
+    expect (grain.radius / grains[0].radius / (sizes[at] / sizes[0])).is_near(1.0, 1e-14)
+  }
+
+  lengths = box.lengths()
+  expect packing.tolerance == 1e-12 * max(lengths.x, max(lengths.y, lengths.z))
+  expect_no_overlap(grains, box, packing.tolerance)
+
+  filled = grains.sum(grain => {
+    disk = pi * (grain.radius / lengths.x) * (grain.radius / lengths.y)
+    if box.z is none { disk } else { disk * 4.0 / 3.0 * (grain.radius / lengths.z) }
+  })
+
+  expect packing.density.is_near(filled, 1e-12 * filled)
+
+  target = options.target_density else 2.0
+  expect packing.collisions <= options.collision_budget
+  match packing.outcome {
+    :reached_target => expect target <= packing.density <= target * (1.0 + 1e-12)
+    :out_of_budget =>
+      expect packing.density < target and packing.collisions == options.collision_budget
+    :stopped_gaining => expect packing.density < target
+  }
+}
+
+fn expect_no_overlap(grains: [Grain], box: Container, tolerance: F64) {
+  offsets = samples.offsets(box, 1)
+  for i, one in grains {
+    expect box.z is not none or one.center.z == 0.0
+    for axis in 0..box.dimensions() {
+      side = box.side(axis)
+      margin = if side.walls is :solid { one.radius - tolerance } else { 0.0 }
+      expect margin <= one.center.component(axis) <= side.length - margin
+    }
+
+    for j, other in grains[..i + 1] {
+      for offset in offsets {
+        if i == j and offset.length() == 0.0 { continue }
+        expect (other.center + offset - one.center).length()
+          >= one.radius + other.radius - tolerance
+      }
+    }
+  }
+}
+
+test "any request is packed by the rules" (seed: u32) {
+  var rng = random.new(seed)
+  box = samples.random_box(edit rng)
+  count = rng.below(16)
+  sizes = samples.random_sizes(edit rng, count)
+  options = Options {
+    growth_speed: [0.02, 0.1, 1.0, 100.0][rng.below(4)],
+    target_density: if rng.chance(0.5) { 1.0 - rng.float() } else { none },
+    collision_budget: [0, 1, 200, 5_000][rng.below(4)],
+  }
+
+  expect_rules_hold(pack(sizes, box, edit rng, options), sizes, box, options)
+}
+
+test "the extremes of each range are packed by the rules" {
+  length = each(1e-50, 1e49)
+  walls: Walls = each(:solid, :wraparound)
+  box = each(
+    Container.rectangle(length, 2.0 * length, walls),
+    Container.cuboid(length, length, length, walls),
+  )
+  sizes = each([1e308, 1e308, 5e307], [5e-324, 5e-324, 1e-323], [1.0, 1.0, 1e-8])
+  options = each(
+    Options { growth_speed: 1e-50, collision_budget: 1_000 },
+    Options { growth_speed: 1e50, collision_budget: 1_000 },
+    Options { target_density: 1e-300 },
+  )
+
+  expect_rules_hold(packed(sizes, box, options), sizes, box, options)
+}
+
+test "each of the three outcomes is reported" {
+  sizes = [3.0, 2.0, 2.0, 1.0, 1.0]
+  expect packed(sizes, square, Options { target_density: 0.5 }).outcome == :reached_target
+  expect packed(sizes, square, Options { target_density: 0.99 }).outcome == :stopped_gaining
+  expect packed(sizes, square, Options { collision_budget: 10 }).outcome == :out_of_budget
+}
+
+test "a budget that's just enough reaches the target, and one less doesn't" {
+  sizes = [3.0, 2.0, 2.0, 1.0, 1.0]
+  options = Options { target_density: 0.5 }
+  free = packed(sizes, square, options)
+  expect packed(sizes, square, Options { ..options, collision_budget: free.collisions }) == free
+  short = packed(sizes, square, Options { ..options, collision_budget: free.collisions - 1 })
+  expect short.outcome == :out_of_budget
+}
+
+test "the same random numbers give the same packing, and others another" {
+  sizes = [3.0, 2.0, 2.0, 1.0, 1.0]
+  options = Options { target_density: 0.5 }
+  expect packed(sizes, square, options, 7) == packed(sizes, square, options, 7)
+  expect packed(sizes, square, options, 7).grains != packed(sizes, square, options, 8).grains
+}
+
+test "no sizes give an empty box" {
+  packing = packed([], square)
+  expect packing.grains.is_empty()
+    and packing.density == 0.0
+    and packing.outcome == :stopped_gaining
+}
+
+test "a bad size or side is refused" {
+  bad = each(0.0, -1.0, F64.nan(), F64.infinity())
+  expect packed([1.0, bad], square) fails :bad_size(1)
+  expect packed([1.0], Container.rectangle(bad, 1.0, :solid)) fails :bad_side
+  expect packed([1.0], Container.cuboid(1.0, 1.0, bad, :solid)) fails :bad_side
+}
+
+test "a grain that would be lost in the tolerance is refused" {
+  expect packed([1.0, 1e-10], square) fails :grain_too_fine(1)
+  expect packed([1.0], Container.rectangle(1e10, 1.0, :solid)) fails :grain_too_fine(0)
+}
+
+test "a bad option is refused" {
+  bad = each(0.0, -1.0, F64.nan(), F64.infinity())
+  expect packed([1.0], square, Options { growth_speed: bad }) fails :bad_growth_speed
+  expect packed([1.0], square, Options { target_density: bad }) fails :bad_target_density
+  expect packed([1.0], square, Options { jam_gap: bad }) fails :bad_jam_gap
+  expect packed([1.0], square, Options { collision_budget: -1 }) fails :bad_collision_budget
+}
+
+test "the final check catches an overlap with a grain, across an edge or with a wall" {
+  looped = Container.rectangle(1.0, 1.0, :wraparound)
+  left = Grain { center: vec3(0.1, 0.5, 0.0), radius: 0.1 }
+  right = Grain { center: vec3(0.9, 0.5, 0.0), radius: 0.1 }
+  expect fits([left, right], looped, 1e-12) and fits([left, right], square, 1e-12)
+
+  swollen = Grain { ..right, radius: 0.1 + 2e-12 }
+  expect not fits([left, swollen], looped, 1e-12) and not fits([swollen], square, 1e-12)
+  expect not fits([left, left], square, 1e-12)
+  expect not fits([Grain { ..left, radius: 0.51 }], looped, 1e-12)
+}

@@ -1,0 +1,84 @@
+// What a caller can ask for, and what's refused.
+
+import ./geometry/container { Container }
+import ./simulation/swelling
+
+// Lengths and speeds are multiplied together four at a time, and the products have to fit a float.
+const least_measure = 1e-50
+const greatest_measure = 1e50
+
+// Grains may overlap by this share of the box's longest side, which is the room that rounding
+// needs.
+pub const tolerance_in_boxes = 1e-12
+
+// A grain has to be able to grow much wider than the tolerance, or that would promise nothing.
+const finest_grain_in_boxes = 1_000.0 * tolerance_in_boxes
+
+pub data Options {
+  // How fast a grain of average volume widens, as a share of the speed at which grains move. Slower
+  // growth takes longer and packs denser, and lets equal grains crystallize.
+  growth_speed: F64 = 0.01,
+  // Growth stops when the grains fill this fraction of the box. With none, it goes on until they
+  // jam.
+  target_density: F64? = none,
+  // The most collisions to work out, counting those with walls.
+  collision_budget: Int = Int.max_value(),
+  // The grains have jammed once they move less than this share of a diameter between collisions.
+  jam_gap: F64 = 1e-7,
+}
+
+pub type Problem =
+  // These two hold the position of the size in the list.
+  | bad_size(Int)
+  | grain_too_fine(Int)
+  | bad_side
+  | bad_growth_speed
+  | bad_target_density
+  | bad_collision_budget
+  | bad_jam_gap
+
+Problem is Shown {
+  fn text(self) -> Text {
+    match self {
+      :bad_size(at) => "sizes[{at}] has to be finite and above 0"
+      :grain_too_fine(at) => "sizes[{at}] would be under a billionth of the box's longest side"
+      :bad_side => "each side of the box has to be from 1e-50 to 1e50"
+      :bad_growth_speed => "growth_speed has to be from 1e-50 to 1e50"
+      :bad_target_density => "target_density has to be above 0 and at most 1"
+      :bad_collision_budget => "collision_budget can't be negative"
+      :bad_jam_gap => "jam_gap has to be above 0 and below 1"
+    }
+  }
+}
+
+pub fn check(box: Container, options: Options) fails Problem {
+  claim if succeeds { options.collision_budget >= 0 }
+
+  for axis in 0..box.dimensions() {
+    if not is_measure(box.side(axis).length) { fail :bad_side }
+  }
+
+  if not is_measure(options.growth_speed) { fail :bad_growth_speed }
+  if options.target_density is some(target) and not (0.0 < target <= 1.0) {
+    fail :bad_target_density
+  }
+
+  if options.collision_budget < 0 { fail :bad_collision_budget }
+  if not (0.0 < options.jam_gap < 1.0) { fail :bad_jam_gap }
+}
+
+fn is_measure(value: F64) -> Bool { least_measure <= value <= greatest_measure }
+
+// Returns each size as a share of the largest, so that the caller's unit doesn't matter.
+pub fn shares_of_largest(sizes: [F64], box: Container) -> List<F64> fails Problem {
+  if sizes.find_where(size => not (size.is_finite() and size > 0.0)) is some(at) {
+    fail :bad_size(at)
+  }
+
+  largest = sizes.max() else return []
+  shares = sizes.map(size => size / largest)
+  widest = 2.0 * min(swelling.spanning_scale(box), swelling.filling_scale(box, shares))
+  finest = finest_grain_in_boxes * container.longest_side(box)
+  if shares.find_where(share => share * widest < finest) is some(at) { fail :grain_too_fine(at) }
+  shares
+}
