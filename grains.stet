@@ -7,6 +7,7 @@
 pub module
 
 import random { Rng }
+import ./analysis/contacts
 import ./geometry/container
 import ./geometry/pairs { Sphere }
 import ./request
@@ -19,6 +20,8 @@ pub type Wall = container.Wall
 pub type Container = container.Container
 pub type Side = container.Side
 pub type Walls = container.Walls
+pub type Contact = contacts.Contact
+pub type WallContact = contacts.WallContact
 pub type Options = request.Options
 pub type Problem = request.Problem
 
@@ -41,6 +44,9 @@ pub data Packing {
   collisions: Int,
   // No grain overlaps another, or a solid wall, by more than this length.
   tolerance: F64,
+  // The near contacts, in order of their grains.
+  contacts: List<Contact>,
+  wall_contacts: List<WallContact>,
 }
 
 // Packs one grain for each size. Only the sizes' ratios matter, so they can be radii or diameters,
@@ -60,7 +66,17 @@ pub fn pack(sizes: [F64], box: Container, edit rng: Rng, options: Options = Opti
 
   density = swelling.density_at(box, shares, swollen.scale)
   outcome = outcome_of(density, options.target_density, swollen.is_out_of_budget)
-  Packing { grains, density, outcome, collisions: swollen.collisions, tolerance }
+  grain_contacts = contacts.between_grains(box, grains, options.contact_gap)
+  wall_contacts = contacts.with_walls(box, grains, options.contact_gap)
+  Packing {
+    grains,
+    density,
+    outcome,
+    collisions: swollen.collisions,
+    tolerance,
+    contacts: grain_contacts,
+    wall_contacts,
+  }
 }
 
 fn rules_for(options: Options) -> Rules {

@@ -22,6 +22,7 @@ fn expect_rules_hold(packing: Packing, sizes: [F64], box: Container, options: Op
   lengths = box.lengths()
   expect packing.tolerance == 1e-12 * max(lengths.x, max(lengths.y, lengths.z))
   expect_no_overlap(grains, box, packing.tolerance)
+  expect_contacts_listed(packing, box, options.contact_gap)
 
   filled = grains.sum(grain => {
     disk = pi * (grain.radius / lengths.x) * (grain.radius / lengths.y)
@@ -60,6 +61,45 @@ fn expect_no_overlap(grains: [Grain], box: Container, tolerance: F64) {
   }
 }
 
+fn expect_contacts_listed(packing: Packing, box: Container, slack: F64) {
+  grains = packing.grains
+  offsets = samples.offsets(box, 2)
+  var count = 0, wall_count = 0
+  for i, one in grains {
+    for j in i..grains.size {
+      for offset in offsets {
+        if i == j and (offset.x, offset.y, offset.z) <= (0.0, 0.0, 0.0) { continue }
+        apart = grains[j].center + offset - one.center
+        reach = one.radius + grains[j].radius
+        if apart.length() > reach * (1.0 + slack) { continue }
+        count += 1
+        expect packing.contacts.any(contact => {
+          (contact.first, contact.second) == (i, j)
+            and contact.gap.is_near(apart.length() - reach, packing.tolerance)
+            and (contact.direction - apart.normalize_or_zero()).length() < 1e-9
+        })
+      }
+    }
+
+    for axis in 0..box.dimensions() {
+      Side { length, walls } = box.side(axis)
+      position = one.center.component(axis)
+      for (end, distance) in [(End.low, position), (End.high, length - position)] {
+        if walls is :wraparound or distance > one.radius * (1.0 + slack) { continue }
+        wall_count += 1
+        expect packing.wall_contacts.has(WallContact {
+          grain: i,
+          wall: Wall { axis, end },
+          gap: distance - one.radius,
+        })
+      }
+    }
+  }
+
+  expect packing.contacts.size == count and packing.wall_contacts.size == wall_count
+  expect packing.contacts.map(contact => (contact.first, contact.second)).is_sorted()
+}
+
 test "any request is packed by the rules" (seed: u32) {
   var rng = random.new(seed)
   box = samples.random_box(edit rng)
@@ -69,6 +109,7 @@ test "any request is packed by the rules" (seed: u32) {
     growth_speed: [0.02, 0.1, 1.0, 100.0][rng.below(4)],
     target_density: if rng.chance(0.5) { 1.0 - rng.float() } else { none },
     collision_budget: [0, 1, 200, 5_000][rng.below(4)],
+    contact_gap: [1e-5, 0.01, 0.9][rng.below(3)],
   }
 
   expect_rules_hold(pack(sizes, box, edit rng, options), sizes, box, options)
@@ -139,6 +180,7 @@ test "a bad option is refused" {
   expect packed([1.0], square, Options { target_density: bad }) fails :bad_target_density
   expect packed([1.0], square, Options { jam_gap: bad }) fails :bad_jam_gap
   expect packed([1.0], square, Options { collision_budget: -1 }) fails :bad_collision_budget
+  expect packed([1.0], square, Options { contact_gap: bad - 0.5 }) fails :bad_contact_gap
 }
 
 test "the final check catches an overlap with a grain, across an edge or with a wall" {

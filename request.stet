@@ -25,6 +25,9 @@ pub data Options {
   collision_budget: Int = Int.max_value(),
   // The grains have jammed once they move less than this share of a diameter between collisions.
   jam_gap: F64 = 1e-7,
+  // A near contact is one that would touch if every radius were larger by this share. Keep it well
+  // above jam_gap, or it will miss contacts that hold grains in place.
+  contact_gap: F64 = 1e-5,
 }
 
 pub type Problem =
@@ -36,6 +39,7 @@ pub type Problem =
   | bad_target_density
   | bad_collision_budget
   | bad_jam_gap
+  | bad_contact_gap
 
 Problem is Shown {
   fn text(self) -> Text {
@@ -47,6 +51,7 @@ Problem is Shown {
       :bad_target_density => "target_density has to be above 0 and at most 1"
       :bad_collision_budget => "collision_budget can't be negative"
       :bad_jam_gap => "jam_gap has to be above 0 and below 1"
+      :bad_contact_gap => "contact_gap has to be from 0 to 1"
     }
   }
 }
@@ -65,6 +70,7 @@ pub fn check(box: Container, options: Options) fails Problem {
 
   if options.collision_budget < 0 { fail :bad_collision_budget }
   if not (0.0 < options.jam_gap < 1.0) { fail :bad_jam_gap }
+  if not (0.0 <= options.contact_gap <= 1.0) { fail :bad_contact_gap }
 }
 
 fn is_measure(value: F64) -> Bool { least_measure <= value <= greatest_measure }

@@ -1,0 +1,50 @@
+// Finds the near contacts in a finished packing: those that would touch if every radius were larger
+// by a given share.
+
+import ../geometry/container { Container, Point, Wall }
+import ../geometry/pairs { Sphere }
+
+// Two grains that nearly touch. In a small wraparound box, the same two can meet on several sides,
+// and a grain as wide as the box meets itself.
+pub data Contact {
+  // These are positions in the list of grains, and `first` is never the greater.
+  first: Int,
+  second: Int,
+  // The unit vector from the first grain's center toward the contact, even across a wrapped edge.
+  direction: Point,
+  // The distance between the two surfaces.
+  gap: F64,
+}
+
+// A grain that nearly touches a solid wall.
+pub data WallContact { grain: Int, wall: Wall, gap: F64 }
+
+// Returns the contacts between grains, in order of `first` and then `second`.
+pub fn between_grains(box: Container, grains: [Sphere], slack: F64) -> List<Contact> {
+  halos = grains.map(grain => Sphere { ..grain, radius: grain.radius * (1.0 + slack) })
+  var contacts = pairs.overlapping(box, halos).map(pair => {
+    (first, second) = (min(pair.first, pair.second), max(pair.first, pair.second))
+    image = if first == pair.first { pair.image } else { pair.image.opposite() }
+    separation = grains[second].center + image.offset(box.lengths()) - grains[first].center
+    distance = separation.length()
+    gap = distance - grains[first].radius - grains[second].radius
+    Contact { first, second, direction: separation.scale(1.0 / distance), gap }
+  })
+
+  contacts.sort_by(contact => (contact.first, contact.second))
+  contacts
+}
+
+// Returns the contacts with solid walls, in order of their grains.
+pub fn with_walls(box: Container, grains: [Sphere], slack: F64) -> List<WallContact> {
+  walls = box.solid_walls()
+  var contacts = List<WallContact>()
+  for grain, Sphere { center, radius } in grains {
+    for wall in walls {
+      gap = box.distance_to(wall, center) - radius
+      if gap <= radius * slack { contacts.push(WallContact { grain, wall, gap }) }
+    }
+  }
+
+  contacts
+}

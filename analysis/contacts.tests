@@ -1,0 +1,22 @@
+import vectors { vec3 }
+
+fn disk(x: F64, y: F64, radius: F64) -> Sphere { Sphere { center: vec3(x, y, 0.0), radius } }
+
+test "a contact across a wrapped edge points through that edge" {
+  box = Container.rectangle(8.0, 8.0, :wraparound)
+  disks = [disk(0.5, 4.0, 0.5), disk(6.5, 4.0, 1.25)]
+  expect between_grains(box, disks, 0.1).is_empty()
+  expect between_grains(box, disks, 0.2)
+    == [Contact { first: 0, second: 1, direction: vec3(-1.0, 0.0, 0.0), gap: 0.25 }]
+  expect with_walls(box, disks, 0.2).is_empty()
+}
+
+test "a disk as wide as the box touches itself, or both walls" {
+  disks = [disk(4.0, 1.0, 1.0)]
+  expect between_grains(Container.rectangle(8.0, 2.0, :wraparound), disks, 1e-5)
+    == [Contact { first: 0, second: 0, direction: vec3(0.0, 1.0, 0.0), gap: 0.0 }]
+
+  walls =
+    with_walls(Container.rectangle(8.0, 2.0, :solid), disks, 1e-5).map(contact => contact.wall)
+  expect walls == [Wall { axis: 1, end: :low }, Wall { axis: 1, end: :high }]
+}
