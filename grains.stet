@@ -8,6 +8,7 @@ pub module
 
 import random { Rng }
 import ./analysis/contacts
+import ./analysis/rattlers
 import ./geometry/container
 import ./geometry/pairs { Sphere }
 import ./request
@@ -47,6 +48,9 @@ pub data Packing {
   // The near contacts, in order of their grains.
   contacts: List<Contact>,
   wall_contacts: List<WallContact>,
+  // The positions in `grains` of those that their near contacts don't hold in place, in order.
+  // Until a packing jams, that's usually all of them.
+  rattlers: List<Int>,
 }
 
 // Packs one grain for each size. Only the sizes' ratios matter, so they can be radii or diameters,
@@ -76,6 +80,7 @@ pub fn pack(sizes: [F64], box: Container, edit rng: Rng, options: Options = Opti
     tolerance,
     contacts: grain_contacts,
     wall_contacts,
+    rattlers: rattlers.find(box, grains.size, grain_contacts, wall_contacts),
   }
 }
 

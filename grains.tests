@@ -155,6 +155,19 @@ test "the same random numbers give the same packing, and others another" {
   expect packed(sizes, square, options, 7).grains != packed(sizes, square, options, 8).grains
 }
 
+test "four disks jam in a square, and a speck rattles between them" {
+  packing = packed([1.0, 1.0, 0.05, 1.0, 1.0], square, Options {}, each(1..4))
+  expect packing.outcome == :stopped_gaining and packing.grains[0].radius.is_near(0.25, 1e-6)
+  expect packing.contacts.size == 4 and packing.wall_contacts.size == 8
+  expect packing.rattlers == [2]
+}
+
+test "a lone grain is held only by solid walls on every side" {
+  expect packed([1.0], square).rattlers == []
+  expect packed([1.0], Container.rectangle(2.0, 1.0, :solid)).rattlers == [0]
+  expect packed([1.0], Container.rectangle(1.0, 1.0, :wraparound)).rattlers == [0]
+}
+
 test "no sizes give an empty box" {
   packing = packed([], square)
   expect packing.grains.is_empty()

@@ -1,0 +1,112 @@
+// Finds the grains that are free to rattle.
+//
+// A grain is held if every way that it could move presses into a contact. A loose grain holds
+// nothing, so taking one away may set its neighbors loose in turn.
+
+import vectors { vec3 }
+import ../geometry/container { Container, Point }
+import ./contacts { Contact, WallContact }
+
+// A move that presses into a contact by no more than this share of its length just slides along it.
+const sliding_slope = 1e-6
+
+// Directions whose cross product is shorter than this lie along one line.
+const parallel_sine = 1e-9
+
+// Something that a grain touches. It's a wall if there's no other grain.
+type Support { other: Int?, direction: Point }
+
+// Returns the positions of the loose grains, in order.
+pub fn find(
+  box: Container,
+  grain_count: Size,
+  contacts: [Contact],
+  wall_contacts: [WallContact],
+) -> List<Int> {
+  supports = supports_of_each(grain_count, contacts, wall_contacts)
+  var is_loose = List.filled(grain_count, false), is_waiting = List.filled(grain_count, true)
+  var waiting = Deque<Int>()
+  for grain in 0..grain_count { waiting.push_back(grain) }
+
+  while waiting.pop_front() is some(grain) {
+    is_waiting[grain] = false
+    firm = supports[grain].filter(support => not (support.other is some(other) and is_loose[other]))
+    if is_hemmed_in(box, firm.map(support => support.direction)) { continue }
+
+    is_loose[grain] = true
+    for support in firm {
+      if support.other is some(other) and not is_waiting[other] {
+        is_waiting[other] = true
+        waiting.push_back(other)
+      }
+    }
+  }
+
+  List.filled_by(grain_count, grain => Int(grain)).filter(grain => is_loose[grain])
+}
+
+fn supports_of_each(
+  grain_count: Size,
+  contacts: [Contact],
+  wall_contacts: [WallContact],
+) -> List<List<Support>> {
+  var supports = List.filled(grain_count, List<Support>())
+  for Contact { first, second, direction, .. } in contacts {
+    // A grain's own image moves with it, and so can't hold it.
+    if first == second { continue }
+    supports[first].push(Support { other: second, direction })
+    supports[second].push(Support { other: first, direction: direction.scale(-1.0) })
+  }
+
+  for contact in wall_contacts {
+    supports[contact.grain].push(Support { other: none, direction: contact.wall.direction() })
+  }
+
+  supports
+}
+
+// Says whether contacts in these directions block every move. A large grain can have thousands, so
+// this finds a way past a few of them, adds the one that's most in that way, and tries again.
+fn is_hemmed_in(box: Container, directions: [Point]) -> Bool {
+  // Disks move as balls would between two plates.
+  var blockers: List<Point> = if box.z is none {
+    [vec3(0.0, 0.0, 1.0), vec3(0.0, 0.0, -1.0)]
+  } else {
+    []
+  }
+
+  loop {
+    way = way_past(blockers) else return true
+    blocker = directions.max_by(direction => direction.dot(way)) else return false
+    if not blocks(blocker, way) { return false }
+    blockers.push(blocker)
+  }
+}
+
+// Returns a direction that none of these blocks. If there's any, then there's one that slides along
+// two of them, unless they all lie along one line.
+fn way_past(blockers: [Point]) -> Point? {
+  first = blockers.first() else return vec3(1.0, 0.0, 0.0)
+  for at, one in blockers {
+    for other in blockers[..at] {
+      if way_along(one, other, blockers) is some(way) { return way }
+    }
+  }
+
+  way_along(first, vec3(1.0, 0.0, 0.0), blockers)
+    else way_along(first, vec3(0.0, 1.0, 0.0), blockers)
+}
+
+// Returns a direction that's square to these two, and that nothing blocks.
+fn way_along(one: Point, other: Point, blockers: [Point]) -> Point? {
+  cross = one.cross(other)
+  if cross.length() < parallel_sine { return none }
+  for sign in [1.0, -1.0] {
+    way = cross.scale(sign / cross.length())
+    if not blockers.any(blocker => blocks(blocker, way)) { return way }
+  }
+
+  none
+}
+
+fn blocks(blocker: Point, way: Point) -> Bool { blocker.dot(way) > sliding_slope }

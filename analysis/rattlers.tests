@@ -1,0 +1,86 @@
+import math { pi, tau }
+import random
+import ../geometry/container { Wall }
+
+const flat = Container.rectangle(1.0, 1.0, :solid)
+const deep = Container.cuboid(1.0, 1.0, 1.0, :solid)
+
+fn at_angle(angle: F64) -> Point { vec3(angle.cos(), angle.sin(), 0.0) }
+
+fn at_degrees(angles: [F64]) -> List<Point> { angles.map(angle => at_angle(angle.to_radians())) }
+
+test "a disk needs contacts on every side, and not just three" {
+  expect is_hemmed_in(flat, at_degrees([0.0, 120.0, 240.0]))
+  expect is_hemmed_in(flat, at_degrees([0.0, 90.0, 180.0, 270.0]))
+  expect not is_hemmed_in(flat, at_degrees([0.0, 60.0, 120.0, 170.0]))
+  expect not is_hemmed_in(flat, at_degrees([0.0, 90.0, 180.0]))
+  expect not is_hemmed_in(flat, at_degrees([30.0, 210.0]))
+  expect not is_hemmed_in(flat, [])
+}
+
+test "a ball in a ring needs a lid and a floor" {
+  ring = at_degrees([0.0, 120.0, 240.0])
+  (up, down) = (vec3(0.0, 0.0, 1.0), vec3(0.0, 0.0, -1.0))
+  expect not is_hemmed_in(deep, ring) and not is_hemmed_in(deep, ring + [up])
+  expect not is_hemmed_in(deep, at_degrees([0.0, 180.0]))
+  expect is_hemmed_in(deep, ring + [up, down])
+}
+
+test "a disk is held unless half its rim is bare" (seed: u32) {
+  var rng = random.new(seed)
+  count = 1 + rng.below(8)
+  angles = List.filled_by(count, _ => tau * rng.float())
+  around = angles.sorted() + [(angles.min() else 0.0) + tau]
+  is_half_bare = List.filled_by(count, at => around[at + 1] - around[at]).any(arc => arc >= pi)
+  expect is_hemmed_in(flat, angles.map(at_angle)) == not is_half_bare
+}
+
+// Four directions surround the center if their weights in the sum that cancels share a sign.
+fn surround(a: Point, b: Point, c: Point, d: Point) -> Bool {
+  weights = [b.cross(c).dot(d), -a.cross(c).dot(d), a.cross(b).dot(d), -a.cross(b).dot(c)]
+  weights.all(weight => weight > 0.0) or weights.all(weight => weight < 0.0)
+}
+
+test "a ball is held if four of its contacts surround its center" (seed: u32) {
+  var rng = random.new(seed)
+  count = rng.below(10)
+  all = List.filled_by(
+    count,
+    _ => vec3(rng.normal(), rng.normal(), rng.normal()).normalize_or_zero(),
+  )
+  var is_surrounded = false
+  for a in 0..count {
+    for b in 0..a {
+      for c in 0..b {
+        if all[..c].any(last => surround(all[a], all[b], all[c], last)) { is_surrounded = true }
+      }
+    }
+  }
+
+  expect is_hemmed_in(deep, all) == is_surrounded
+}
+
+test "a loose grain sets free the one that leaned on it" {
+  // Three disks lie in a row, in a channel that's closed at its low end.
+  row = List.filled_by(2, at => Contact {
+    first: at,
+    second: at + 1,
+    direction: at_angle(0.0),
+    gap: 0.0,
+  })
+
+  var walls: List<WallContact> = [
+    WallContact { grain: 0, wall: Wall { axis: 0, end: :low }, gap: 0.0 },
+  ]
+  for grain in 0..3 {
+    for end in container.End.all {
+      walls.push(WallContact { grain, wall: Wall { axis: 1, end }, gap: 0.0 })
+    }
+  }
+
+  expect find(flat, 3, row, walls) == [0, 1, 2]
+
+  walls.push(WallContact { grain: 2, wall: Wall { axis: 0, end: :high }, gap: 0.0 })
+  expect find(flat, 3, row, walls) == []
+  expect find(flat, 4, row, walls) == [3]
+}
