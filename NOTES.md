@@ -3,7 +3,8 @@
 ## Open questions about the spec
 - Who states the tolerance? It isn't among the things that the user gives, so the package states it: a trillionth of the box's longest side.
 - When have the grains "stopped gaining"? Here it's when they hardly move between collisions, or when the largest grain spans the box. The gain in density alone would mistake slow growth for a jam.
-- Which grains are "free to rattle"? Here it's those that their near contacts don't hem in, not counting contacts with other loose grains. A group that can only move together isn't found.
+- Which grains are "free to rattle"? Here it's those that could move, while all the others kept still, without pressing into a near contact. Papers often go on to take those away and look again. On real runs, that called every grain of a jam loose whenever a faint contact was just too wide to be listed. A group that can only move together isn't found.
+- Is the growth speed the user's all the way? Only between a thin gas and a near jam. Before that it's at least 0.1, which leaves no trace, and after it at most `settling_speed`, without which fast growth leaves too few contacts to hold the grains.
 
 ## Rules that must always hold
 1. Every grain that I asked for is there exactly once, in the order that I gave, and the sizes keep their ratios.
@@ -11,5 +12,5 @@
 3. The outcome is true. "Reached the target" means that the density is at least my target, and I'm never charged more collisions than my budget.
 4. The density is the fraction of the box that the returned grains fill.
 5. Every near contact is listed once, and nothing else is.
-6. A grain that's called loose can move, and the others hold each other in place.
+6. A grain is called loose exactly when its near contacts leave it a way to move.
 7. The same request with the same random numbers gives the same packing.

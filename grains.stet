@@ -87,6 +87,7 @@ pub fn pack(sizes: [F64], box: Container, edit rng: Rng, options: Options = Opti
 fn rules_for(options: Options) -> Rules {
   Rules {
     speed: options.growth_speed,
+    settling_speed: options.settling_speed,
     target_density: options.target_density,
     collision_budget: options.collision_budget,
     jam_gap: options.jam_gap,

@@ -107,6 +107,7 @@ test "any request is packed by the rules" (seed: u32) {
   sizes = samples.random_sizes(edit rng, count)
   options = Options {
     growth_speed: [0.02, 0.1, 1.0, 100.0][rng.below(4)],
+    settling_speed: [0.001, 0.1, 100.0][rng.below(3)],
     target_density: if rng.chance(0.5) { 1.0 - rng.float() } else { none },
     collision_budget: [0, 1, 200, 5_000][rng.below(4)],
     contact_gap: [1e-5, 0.01, 0.9][rng.below(3)],
@@ -162,6 +163,29 @@ test "four disks jam in a square, and a speck rattles between them" {
   expect packing.rattlers == [2]
 }
 
+// Maxwell's count says that a rigid frame needs more contacts than it has ways to move.
+test "even fast growth settles into a frame that's rigid" {
+  set_time_limit(120s)
+  walls: Walls = each(:solid, :wraparound)
+  box = each(Container.rectangle(1.0, 1.0, walls), Container.cuboid(1.0, 1.0, 1.0, walls))
+  sizes = List.filled_by(20, at => 1.0 + F64(at) / 40.0)
+  options = Options { growth_speed: 0.1 }
+  packing = packed(sizes, box, options)
+  expect_rules_hold(packing, sizes, box, options)
+
+  loose = packing.rattlers
+  held_count = sizes.size - loose.size
+  expect packing.outcome == :stopped_gaining and held_count >= 12
+
+  firm_count = packing.contacts.count(
+    contact => not loose.has(contact.first) and not loose.has(contact.second)
+  ) + packing.wall_contacts.count(contact => not loose.has(contact.grain))
+
+  // Sliding all together through wraparound walls isn't a way to move.
+  ways = box.dimensions() * if walls is :solid { held_count } else { held_count - 1 }
+  expect firm_count > ways
+}
+
 test "a lone grain is held only by solid walls on every side" {
   expect packed([1.0], square).rattlers == []
   expect packed([1.0], Container.rectangle(2.0, 1.0, :solid)).rattlers == [0]
@@ -190,6 +214,7 @@ test "a grain that would be lost in the tolerance is refused" {
 test "a bad option is refused" {
   bad = each(0.0, -1.0, F64.nan(), F64.infinity())
   expect packed([1.0], square, Options { growth_speed: bad }) fails :bad_growth_speed
+  expect packed([1.0], square, Options { settling_speed: bad }) fails :bad_settling_speed
   expect packed([1.0], square, Options { target_density: bad }) fails :bad_target_density
   expect packed([1.0], square, Options { jam_gap: bad }) fails :bad_jam_gap
   expect packed([1.0], square, Options { collision_budget: -1 }) fails :bad_collision_budget

@@ -18,16 +18,19 @@ pub data Options {
   // How fast a grain of average volume widens, as a share of the speed at which grains move. Slower
   // growth takes longer and packs denser, and lets equal grains crystallize.
   growth_speed: F64 = 0.01,
+  // Growth slows to this speed when the grains are nearly jammed, so that they settle into firm
+  // contact. Most of a run to a jam is spent here. A higher one is quicker, and leaves more loose.
+  settling_speed: F64 = 0.001,
   // Growth stops when the grains fill this fraction of the box. With none, it goes on until they
   // jam.
   target_density: F64? = none,
   // The most collisions to work out, counting those with walls.
   collision_budget: Int = Int.max_value(),
   // The grains have jammed once they move less than this share of a diameter between collisions.
-  jam_gap: F64 = 1e-7,
+  jam_gap: F64 = 1e-8,
   // A near contact is one that would touch if every radius were larger by this share. Keep it well
   // above jam_gap, or it will miss contacts that hold grains in place.
-  contact_gap: F64 = 1e-5,
+  contact_gap: F64 = 1e-4,
 }
 
 pub type Problem =
@@ -36,6 +39,7 @@ pub type Problem =
   | grain_too_fine(Int)
   | bad_side
   | bad_growth_speed
+  | bad_settling_speed
   | bad_target_density
   | bad_collision_budget
   | bad_jam_gap
@@ -48,6 +52,7 @@ Problem is Shown {
       :grain_too_fine(at) => "sizes[{at}] would be under a billionth of the box's longest side"
       :bad_side => "each side of the box has to be from 1e-50 to 1e50"
       :bad_growth_speed => "growth_speed has to be from 1e-50 to 1e50"
+      :bad_settling_speed => "settling_speed has to be from 1e-50 to 1e50"
       :bad_target_density => "target_density has to be above 0 and at most 1"
       :bad_collision_budget => "collision_budget can't be negative"
       :bad_jam_gap => "jam_gap has to be above 0 and below 1"
@@ -64,6 +69,7 @@ pub fn check(box: Container, options: Options) fails Problem {
   }
 
   if not is_measure(options.growth_speed) { fail :bad_growth_speed }
+  if not is_measure(options.settling_speed) { fail :bad_settling_speed }
   if options.target_density is some(target) and not (0.0 < target <= 1.0) {
     fail :bad_target_density
   }

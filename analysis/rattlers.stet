@@ -1,7 +1,8 @@
 // Finds the grains that are free to rattle.
 //
-// A grain is held if every way that it could move presses into a contact. A loose grain holds
-// nothing, so taking one away may set its neighbors loose in turn.
+// A grain is held if every way that it could move presses into a contact, even one with a loose
+// grain. Taking loose grains away and looking again isn't safe: a jam has no contacts to spare, so
+// one faint contact that's just too wide to be listed can unravel all of it.
 
 import vectors { vec3 }
 import ../geometry/container { Container, Point }
@@ -13,9 +14,6 @@ const sliding_slope = 1e-6
 // Directions whose cross product is shorter than this lie along one line.
 const parallel_sine = 1e-9
 
-// Something that a grain touches. It's a wall if there's no other grain.
-type Support { other: Int?, direction: Point }
-
 // Returns the positions of the loose grains, in order.
 pub fn find(
   box: Container,
@@ -23,46 +21,22 @@ pub fn find(
   contacts: [Contact],
   wall_contacts: [WallContact],
 ) -> List<Int> {
-  supports = supports_of_each(grain_count, contacts, wall_contacts)
-  var is_loose = List.filled(grain_count, false), is_waiting = List.filled(grain_count, true)
-  var waiting = Deque<Int>()
-  for grain in 0..grain_count { waiting.push_back(grain) }
-
-  while waiting.pop_front() is some(grain) {
-    is_waiting[grain] = false
-    firm = supports[grain].filter(support => not (support.other is some(other) and is_loose[other]))
-    if is_hemmed_in(box, firm.map(support => support.direction)) { continue }
-
-    is_loose[grain] = true
-    for support in firm {
-      if support.other is some(other) and not is_waiting[other] {
-        is_waiting[other] = true
-        waiting.push_back(other)
-      }
-    }
-  }
-
-  List.filled_by(grain_count, grain => Int(grain)).filter(grain => is_loose[grain])
-}
-
-fn supports_of_each(
-  grain_count: Size,
-  contacts: [Contact],
-  wall_contacts: [WallContact],
-) -> List<List<Support>> {
-  var supports = List.filled(grain_count, List<Support>())
+  var directions = List.filled(grain_count, List<Point>())
   for Contact { first, second, direction, .. } in contacts {
     // A grain's own image moves with it, and so can't hold it.
     if first == second { continue }
-    supports[first].push(Support { other: second, direction })
-    supports[second].push(Support { other: first, direction: direction.scale(-1.0) })
+    directions[first].push(direction)
+    directions[second].push(direction.scale(-1.0))
   }
 
-  for contact in wall_contacts {
-    supports[contact.grain].push(Support { other: none, direction: contact.wall.direction() })
+  for contact in wall_contacts { directions[contact.grain].push(contact.wall.direction()) }
+
+  var loose = List<Int>()
+  for grain in 0..grain_count {
+    if not is_hemmed_in(box, directions[grain]) { loose.push(grain) }
   }
 
-  supports
+  loose
 }
 
 // Says whether contacts in these directions block every move. A large grain can have thousands, so

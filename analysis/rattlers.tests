@@ -60,7 +60,7 @@ test "a ball is held if four of its contacts surround its center" (seed: u32) {
   expect is_hemmed_in(deep, all) == is_surrounded
 }
 
-test "a loose grain sets free the one that leaned on it" {
+test "the last disk in an open channel is loose, and still holds the others in" {
   // Three disks lie in a row, in a channel that's closed at its low end.
   row = List.filled_by(2, at => Contact {
     first: at,
@@ -78,7 +78,7 @@ test "a loose grain sets free the one that leaned on it" {
     }
   }
 
-  expect find(flat, 3, row, walls) == [0, 1, 2]
+  expect find(flat, 3, row, walls) == [2]
 
   walls.push(WallContact { grain: 2, wall: Wall { axis: 0, end: :high }, gap: 0.0 })
   expect find(flat, 3, row, walls) == []

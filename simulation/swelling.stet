@@ -18,6 +18,10 @@ const extra_collisions = 200
 const dilute_density = 0.05
 const brisk_speed = 0.1
 
+// Fast growth wedges the grains before they've found their places, and leaves most of them loose.
+// So it slows to the settling speed while they fly less than this many diameters at a time.
+const tight_flight = 1e-3
+
 // The longest leash, as a share of the distance between grains. A long one makes for few rounds,
 // and a short one for few neighbors.
 const longest_leash = 0.4
@@ -25,7 +29,13 @@ const longest_leash = 0.4
 // The shortest leash, as a share of the box. It's well above the rounding of a position.
 const shortest_leash = 1e-12
 
-pub data Rules { speed: F64, target_density: F64?, collision_budget: Int, jam_gap: F64 }
+pub data Rules {
+  speed: F64,
+  settling_speed: F64,
+  target_density: F64?,
+  collision_budget: Int,
+  jam_gap: F64,
+}
 
 // Grain i has the radius `sizes[i] * scale`.
 pub data Swollen { bodies: List<Body>, scale: F64, collisions: Int, is_out_of_budget: Bool }
@@ -59,19 +69,21 @@ pub fn swell(box: Container, sizes: [F64], rules: Rules, edit rng: Rng) -> Swoll
 
   gauge = Gauge(box, sizes, rules)
   var bodies = scatter(box, sizes, edit rng)
-  var scale = 0.0, collisions = 0, leash = gauge.longest_leash
+  var scale = 0.0, collisions = 0, leash = gauge.longest_leash, is_settling = false
   loop {
     reset_temperature(box, edit bodies)
-    plan = gauge.plan(scale, leash, rules.collision_budget - collisions)
+    plan = gauge.plan(scale, is_settling, leash, rules.collision_budget - collisions)
     report = round.play(box, edit bodies, plan)
     collisions += report.collisions
     scale = gauge.scale_after(plan, report)
 
     is_out_of_budget = report.reached_collision_limit and collisions == rules.collision_budget
-    if is_out_of_budget or scale >= gauge.last_scale or gauge.has_jammed(plan, report) {
+    has_jammed = is_settling and gauge.has_jammed(plan, report)
+    if is_out_of_budget or has_jammed or scale >= gauge.last_scale {
       return Swollen { bodies, scale, collisions, is_out_of_budget }
     }
 
+    is_settling = gauge.flight(plan, report) < max(tight_flight, rules.jam_gap)
     leash = gauge.next_leash(leash, report)
   }
 }
@@ -131,8 +143,8 @@ fn Gauge.new(box: Container, sizes: [F64], rules: Rules) -> Gauge {
   }
 }
 
-fn Gauge.plan(self, scale: F64, leash: F64, collisions_left: Int) -> Plan {
-  speed = if scale < @brisk_scale { max(@rules.speed, brisk_speed) } else { @rules.speed }
+fn Gauge.plan(self, scale: F64, is_settling: Bool, leash: F64, collisions_left: Int) -> Plan {
+  speed = @speed(scale, is_settling)
   rate = speed / @mean_diameter
   Plan {
     scale,
@@ -142,6 +154,11 @@ fn Gauge.plan(self, scale: F64, leash: F64, collisions_left: Int) -> Plan {
     collision_limit: min(collisions_left, collisions_per_grain * @grain_count + extra_collisions),
     leash,
   }
+}
+
+fn Gauge.speed(self, scale: F64, is_settling: Bool) -> F64 {
+  asked = if is_settling { min(@rules.speed, @rules.settling_speed) } else { @rules.speed }
+  if scale < @brisk_scale { max(asked, brisk_speed) } else { asked }
 }
 
 // Returns the scale at which growth next changes its speed or ends.
@@ -156,12 +173,19 @@ fn Gauge.scale_after(self, plan: Plan, report: Report) -> F64 {
   min(plan.scale + plan.rate * report.elapsed, goal)
 }
 
+// Returns how far a grain flew between collisions in this round, in diameters of the mean grain.
+fn Gauge.flight(self, plan: Plan, report: Report) -> F64 {
+  if report.collisions == 0 { return F64.infinity() }
+  time = report.elapsed * F64(@grain_count) / F64(report.collisions) / 2.0
+
+  // Very fast growth flings the grains about at its own speed.
+  time * max(1.0, plan.rate * @mean_diameter) / (@mean_diameter * @scale_after(plan, report))
+}
+
 // The grains have jammed when a full round hardly moves them, or doesn't swell them at all.
 fn Gauge.has_jammed(self, plan: Plan, report: Report) -> Bool {
-  if not report.reached_collision_limit { return false }
-  time_between_collisions = report.elapsed * F64(@grain_count) / F64(report.collisions) / 2.0
-  flight = time_between_collisions * max(1.0, @rules.speed)
-  flight < @rules.jam_gap * @mean_diameter * plan.scale or @scale_after(plan, report) == plan.scale
+  report.reached_collision_limit
+    and (@flight(plan, report) < @rules.jam_gap or @scale_after(plan, report) == plan.scale)
 }
 
 // The leash tightens as the grains are hemmed in, and loosens if it keeps cutting rounds short.

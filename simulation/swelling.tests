@@ -3,6 +3,7 @@ import random
 
 const brisk = Rules {
   speed: 0.03,
+  settling_speed: 0.03,
   target_density: none,
   collision_budget: 1_000_000,
   jam_gap: 1e-7,
