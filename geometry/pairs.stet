@@ -27,6 +27,11 @@ pub fn overlapping(box: Container, spheres: [Sphere]) -> List<Pair> {
   pairs
 }
 
+// Returns the spheres' positions in the list, in an order that keeps close ones together.
+pub fn cell_order(box: Container, spheres: [Sphere]) -> List<u32> {
+  Grid(box, spheres).members.map(member => member.index)
+}
+
 // The spheres, sorted by the cell that holds each center. Cell c has the members from starts[c] up
 // to starts[c + 1].
 type Grid { lengths: Point, rulers: [Ruler; 3], starts: List<Int>, members: List<Member> }

@@ -5,6 +5,7 @@
 // They find out when their event comes up, and look again. No collision is missed, since whichever
 // of two grains bounced last has looked at the other, and will look again before they can meet.
 
+import vectors { vec3 }
 import ../geometry/container { Container, Point, Wall }
 import ../geometry/pairs { Sphere }
 import ./motion { Approach }
@@ -14,6 +15,9 @@ import ./schedule { Schedule }
 // A position is rounded by about 1e-16 of its grain's speed times the round's clock. So the round
 // ends, and the clock starts again, before that product exceeds this many lengths of the box.
 const longest_flight_in_boxes = 16.0
+
+// How many neighbors are looked at together.
+const lanes = 4
 
 pub data Body { center: Point, velocity: Point, size: F64 }
 
@@ -38,9 +42,12 @@ pub fn play(box: Container, edit bodies: [Body], plan: Plan) -> Report {
   claim 0 <= result.collisions <= plan.collision_limit
   claim if result.reached_collision_limit { result.collisions == plan.collision_limit }
 
-  var round = Round(box, bodies, plan)
+  // Neighbors that are close in memory too make a large round much faster.
+  order = pairs.cell_order(box, bodies.map(body => Sphere { center: body.center, radius: 0.0 }))
+  var round = Round(box, order.map(grain => bodies[grain]), plan)
   report = round.run(plan.collision_limit)
-  for grain, mover in round.movers {
+  for at, mover in round.movers {
+    grain = order[at]
     bodies[grain].center = container.wrapped(box, mover.center_at(report.elapsed))
     bodies[grain].velocity = mover.velocity
   }
@@ -127,7 +134,7 @@ fn Round.run(edit self, collision_limit: Size) -> Report {
 }
 
 fn Round.collide(edit self, grain: Int, neighbor: Neighbor, now: F64) {
-  impulse = @approach(@movers[grain], neighbor, now).impulse()
+  impulse = @approach(@movers[grain], @image_of(neighbor), now).impulse()
   @movers[grain].bounce(impulse.scale(-1.0), now)
   @movers[neighbor.grain].bounce(impulse, now)
   @predict(grain, now)
@@ -144,14 +151,7 @@ fn Round.hit_wall(edit self, grain: Int, wall: Wall, now: F64) {
 fn Round.predict(edit self, grain: Int, now: F64) {
   mover = @movers[grain]
   center = mover.center_at(now)
-  var wait = F64.infinity(), event = Event.round_over
-  for neighbor in @neighbors.of(grain) {
-    time = @approach(mover, neighbor, now).time_to_touch()
-    if time < wait {
-      (wait, event) = (time, :meeting(neighbor, @movers[neighbor.grain].bounces))
-    }
-  }
-
+  var (wait, event) = @first_meeting(grain, now)
   if @neighbors.include_a_wall(grain) {
     radius = mover.size * @scale_at(now)
     for wall in @walls {
@@ -178,11 +178,54 @@ fn Round.predict(edit self, grain: Int, now: F64) {
   @schedule.set(grain, due)
 }
 
-inline fn Round.approach(self, mover: Mover, neighbor: Neighbor, now: F64) -> Approach {
+// Returns how long it is until a grain hits a neighbor, or infinity, and that meeting. Most of a
+// run is spent here, so it works on several neighbors at once, and has no branch that's hard to
+// predict.
+simd fn Round.first_meeting(self, grain: Int, now: F64) -> (F64, Event) {
+  mover = @movers[grain]
+  near = @neighbors.of(grain)
+  var waits = [F64.infinity(); lanes], places = [0; lanes]
+  for start in 0..near.size by lanes {
+    var x = [0.0; lanes], y = [0.0; lanes], z = [0.0; lanes], size = [0.0; lanes]
+    var vx = [0.0; lanes], vy = [0.0; lanes], vz = [0.0; lanes]
+
+    // A last group that's short repeats the last neighbor.
+    for k in 0..lanes {
+      other = @image_of(near[min(start + k, near.size - 1)])
+      (x[k], y[k], z[k], size[k]) = (other.origin.x, other.origin.y, other.origin.z, other.size)
+      (vx[k], vy[k], vz[k]) = (other.velocity.x, other.velocity.y, other.velocity.z)
+    }
+
+    for k in 0..lanes {
+      other = Mover {
+        origin: vec3(x[k], y[k], z[k]),
+        velocity: vec3(vx[k], vy[k], vz[k]),
+        size: size[k],
+      }
+
+      wait = @approach(mover, other, now).time_to_touch()
+      places[k] = if wait < waits[k] { start + k } else { places[k] }
+      waits[k] = if wait < waits[k] { wait } else { waits[k] }
+    }
+  }
+
+  var best = 0
+  for k in 1..lanes { best += (k - best) * Int(waits[k] < waits[best]) }
+  if waits[best] == F64.infinity() { return (waits[best], :round_over) }
+  neighbor = near[min(places[best], near.size - 1)]
+  (waits[best], :meeting(neighbor, @movers[neighbor.grain].bounces))
+}
+
+// Returns the neighbor as it's seen through any wraparound walls between.
+inline fn Round.image_of(self, neighbor: Neighbor) -> Mover {
   other = @movers[neighbor.grain]
+  Mover { ..other, origin: other.origin + neighbor.image.offset(@lengths) }
+}
+
+inline fn Round.approach(self, mover: Mover, other: Mover, now: F64) -> Approach {
   size = mover.size + other.size
   Approach {
-    separation: other.center_at(now) + neighbor.image.offset(@lengths) - mover.center_at(now),
+    separation: other.center_at(now) - mover.center_at(now),
     velocity: other.velocity - mover.velocity,
     reach: size * @scale_at(now),
     growth: size * @plan.rate,

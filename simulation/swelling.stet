@@ -10,7 +10,7 @@ import ./round { Body, Plan, Report }
 
 // A full round has this many collisions for each grain, and a few more so that a handful of grains
 // can't seem jammed by chance.
-const collisions_per_grain = 10
+const collisions_per_grain = 20
 const extra_collisions = 200
 
 // Below this density the grains are a thin gas, which keeps no trace of how fast it grew. So they
@@ -24,7 +24,7 @@ const tight_flight = 1e-3
 
 // The longest leash, as a share of the distance between grains. A long one makes for few rounds,
 // and a short one for few neighbors.
-const longest_leash = 0.4
+const longest_leash = 0.3
 
 // The shortest leash, as a share of the box. It's well above the rounding of a position.
 const shortest_leash = 1e-12
@@ -146,11 +146,14 @@ fn Gauge.new(box: Container, sizes: [F64], rules: Rules) -> Gauge {
 fn Gauge.plan(self, scale: F64, is_settling: Bool, leash: F64, collisions_left: Int) -> Plan {
   speed = @speed(scale, is_settling)
   rate = speed / @mean_diameter
+
+  // The neighbor lists have to allow for all the growth that a round could bring. So it ends once
+  // the mean grain has widened by a quarter of a leash, or has had time to fly 50 of them.
+  longest_duration = leash * min(0.25 / speed, 50.0)
   Plan {
     scale,
     rate,
-    // Growth in a round also lengthens the neighbor lists, so it's kept to a part of the leash.
-    duration: min((@goal_from(scale) - scale) / rate, leash / max(4.0 * speed, 0.02)),
+    duration: min((@goal_from(scale) - scale) / rate, longest_duration),
     collision_limit: min(collisions_left, collisions_per_grain * @grain_count + extra_collisions),
     leash,
   }
