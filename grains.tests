@@ -133,6 +133,22 @@ test "the extremes of each range are packed by the rules" {
   expect_rules_hold(packed(sizes, box, options), sizes, box, options)
 }
 
+// Such a run used to go on swelling while every move was rounded away, until grains overlapped.
+test "a jam gap that's finer than rounding still ends the run" {
+  box = Container.rectangle(19.8, 32.7, :solid)
+  sizes = List.filled_by(100, at => (3.0 * F64(at) / 100.0).exp2())
+  options = Options {
+    growth_speed: 1.0,
+    settling_speed: 0.1,
+    jam_gap: 1e-300,
+    collision_budget: 150_000,
+  }
+
+  packing = packed(sizes, box, options)
+  expect packing.outcome == :stopped_gaining
+  expect_no_overlap(packing.grains, box, packing.tolerance)
+}
+
 test "each of the three outcomes is reported" {
   sizes = [3.0, 2.0, 2.0, 1.0, 1.0]
   expect packed(sizes, square, Options { target_density: 0.5 }).outcome == :reached_target

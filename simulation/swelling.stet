@@ -29,6 +29,10 @@ const longest_leash = 0.3
 // The shortest leash, as a share of the box. It's well above the rounding of a position.
 const shortest_leash = 1e-12
 
+// A flight under this share of the box is mostly rounded away. Grains that kept swelling then would
+// sink into each other, so they count as jammed.
+const shortest_flight = 1e-15
+
 pub data Rules {
   speed: F64,
   settling_speed: F64,
@@ -83,7 +87,7 @@ pub fn swell(box: Container, sizes: [F64], rules: Rules, edit rng: Rng) -> Swoll
       return Swollen { bodies, scale, collisions, is_out_of_budget }
     }
 
-    is_settling = gauge.flight(plan, report) < max(tight_flight, rules.jam_gap)
+    is_settling = gauge.flew_less_than(max(tight_flight, rules.jam_gap), plan, report)
     leash = gauge.next_leash(leash, report)
   }
 }
@@ -114,6 +118,7 @@ type Gauge {
   last_scale: F64,
   longest_leash: F64,
   shortest_leash: F64,
+  shortest_flight: F64,
 }
 
 fn Gauge.new(box: Container, sizes: [F64], rules: Rules) -> Gauge {
@@ -140,6 +145,8 @@ fn Gauge.new(box: Container, sizes: [F64], rules: Rules) -> Gauge {
     last_scale,
     longest_leash: longest_leash * min(spacing, container.shortest_side(box)),
     shortest_leash: shortest_leash * container.longest_side(box),
+    // If only a few grains jam, their flights are shorter than the average by up to this root.
+    shortest_flight: shortest_flight * container.longest_side(box) * F64(sizes.size).sqrt(),
   }
 }
 
@@ -176,19 +183,21 @@ fn Gauge.scale_after(self, plan: Plan, report: Report) -> F64 {
   min(plan.scale + plan.rate * report.elapsed, goal)
 }
 
-// Returns how far a grain flew between collisions in this round, in diameters of the mean grain.
-fn Gauge.flight(self, plan: Plan, report: Report) -> F64 {
-  if report.collisions == 0 { return F64.infinity() }
+// Says whether the grains flew less than this many diameters between collisions, on average, or
+// too little to tell from rounding.
+fn Gauge.flew_less_than(self, diameters: F64, plan: Plan, report: Report) -> Bool {
+  if report.collisions == 0 { return false }
   time = report.elapsed * F64(@grain_count) / F64(report.collisions) / 2.0
 
   // Very fast growth flings the grains about at its own speed.
-  time * max(1.0, plan.rate * @mean_diameter) / (@mean_diameter * @scale_after(plan, report))
+  flight = time * max(1.0, plan.rate * @mean_diameter)
+  flight < max(diameters * @mean_diameter * @scale_after(plan, report), @shortest_flight)
 }
 
 // The grains have jammed when a full round hardly moves them, or doesn't swell them at all.
 fn Gauge.has_jammed(self, plan: Plan, report: Report) -> Bool {
   report.reached_collision_limit
-    and (@flight(plan, report) < @rules.jam_gap or @scale_after(plan, report) == plan.scale)
+    and (@flew_less_than(@rules.jam_gap, plan, report) or @scale_after(plan, report) == plan.scale)
 }
 
 // The leash tightens as the grains are hemmed in, and loosens if it keeps cutting rounds short.
