@@ -39,6 +39,8 @@ pub data Packing {
   // One for each size, in the same order. Each center is in the box, but a grain may reach through
   // a wraparound wall.
   grains: List<Grain>,
+  // The radius of the grain with the largest size, or 0 if there are none.
+  largest_radius: F64,
   // The fraction of the box that the grains fill.
   density: F64,
   outcome: Outcome,
@@ -57,6 +59,28 @@ pub data Packing {
 // in any unit. The same arguments, with `rng` in the same state, give the same packing.
 pub fn pack(sizes: [F64], box: Container, edit rng: Rng, options: Options = Options {}) -> Packing
     fails Problem {
+  // Each size gets one grain, in order, and one factor turns every size into its radius.
+  claim if succeeds { result.grains.size == sizes.size }
+  claim if succeeds and sizes.max() is some(largest) {
+    every at, grain in result.grains {
+      identical(grain.radius, sizes[at] / largest * result.largest_radius)
+    }
+  }
+
+  claim if succeeds { fits(result.grains, box, result.tolerance) }
+
+  // The outcome is true, and the budget is kept whatever the outcome.
+  claim if succeeds {
+    (result.outcome is :reached_target)
+      == (options.target_density is some(target) and result.density >= target)
+  }
+
+  claim if succeeds and result.outcome is :out_of_budget {
+    result.collisions == options.collision_budget
+  }
+
+  claim if succeeds { 0 <= result.collisions <= options.collision_budget }
+
   request.check(box, options)
   shares = request.shares_of_largest(sizes, box)
   swollen = swelling.swell(box, shares, rules_for(options), edit rng)
@@ -74,6 +98,7 @@ pub fn pack(sizes: [F64], box: Container, edit rng: Rng, options: Options = Opti
   wall_contacts = contacts.with_walls(box, grains, options.contact_gap)
   Packing {
     grains,
+    largest_radius: swollen.scale,
     density,
     outcome,
     collisions: swollen.collisions,

@@ -19,6 +19,8 @@ fn expect_rules_hold(packing: Packing, sizes: [F64], box: Container, options: Op
     expect (grain.radius / grains[0].radius / (sizes[at] / sizes[0])).is_near(1.0, 1e-14)
   }
 
+  expect packing.largest_radius == (grains.map(grain => grain.radius).max() else 0.0)
+
   lengths = box.lengths()
   expect packing.tolerance == 1e-12 * max(lengths.x, max(lengths.y, lengths.z))
   expect_no_overlap(grains, box, packing.tolerance)
