@@ -1,0 +1,80 @@
+// Packs realistic numbers of grains, and compares the results with what's known about such
+// packings.
+
+import grains { Container, Options, Packing }
+import random
+
+fn main() {
+  equal_balls_reach_random_close_packing()
+  mixed_disks_jam_at_their_known_density()
+  graded_aggregate_reaches_its_target()
+}
+
+fn equal_balls_reach_random_close_packing() {
+  box = Container.cuboid(1.0, 1.0, 1.0, :wraparound)
+  packing = timed_pack("equal balls", List.filled(300, 1.0), box, Options {})
+  check(packing.outcome is :stopped_gaining and 0.63 < packing.density < 0.66, "about 64% full")
+  check(1 <= packing.rattlers.size <= 24, "a few percent loose")
+  check(contacts_per_held_grain(packing).is_near(6.0, 0.1), "six contacts each")
+}
+
+fn mixed_disks_jam_at_their_known_density() {
+  box = Container.rectangle(1.0, 1.0, :wraparound)
+  sizes = List.filled_by(400, at => if at % 2 == 0 { 1.0 } else { 1.4 })
+  packing = timed_pack("mixed disks", sizes, box, Options {})
+  check(packing.outcome is :stopped_gaining and 0.835 < packing.density < 0.855, "about 84% full")
+  check(1 <= packing.rattlers.size <= 40, "a few percent loose")
+  check(contacts_per_held_grain(packing).is_near(4.0, 0.1), "four contacts each")
+}
+
+// The sizes span 20 to 1, and the box is a slab with a solid floor and lid.
+fn graded_aggregate_reaches_its_target() {
+  floor_and_lid = grains.Side { length: 1.0, walls: :solid }
+  box = Container { ..Container.rectangle(2.0, 2.0, :wraparound), z: floor_and_lid }
+  sizes = List.filled_by(10_000, at => F64(at + 6).pow(-0.4))
+  packing = timed_pack("graded aggregate", sizes, box, Options { target_density: 0.6 })
+  check(packing.outcome is :reached_target, "the target")
+}
+
+fn timed_pack(name: Str, sizes: [F64], box: Container, options: Options) -> Packing {
+  var rng = random.new(1)
+  start = Clock.monotonic()
+  packing = grains.pack(sizes, box, edit rng, options)
+  Console.print("{name}: density {packing.density.to_fixed(4)} in {Clock.monotonic() - start}")
+  check(packing.grains.size == sizes.size, "every grain")
+  check(deepest_overlap(packing, box) <= packing.tolerance, "no overlap")
+  packing
+}
+
+// Tries every pair, each by its nearest image.
+fn deepest_overlap(packing: Packing, box: Container) -> F64 {
+  var deepest = 0.0
+  for at, one in packing.grains {
+    for other in packing.grains[..at] {
+      apart = other.center - one.center
+      (x, y) = (shortest(apart.x, box.x), shortest(apart.y, box.y))
+      z = if box.z is some(side) { shortest(apart.z, side) } else { 0.0 }
+      deepest = max(deepest, one.radius + other.radius - (x * x + y * y + z * z).sqrt())
+    }
+  }
+
+  deepest
+}
+
+fn shortest(step: F64, side: grains.Side) -> F64 {
+  if side.walls is :solid { step.abs() } else { min(step.abs(), side.length - step.abs()) }
+}
+
+fn contacts_per_held_grain(packing: Packing) -> F64 {
+  loose = Set.of(packing.rattlers)
+  firm = packing.contacts.count(
+    contact => not loose.has(contact.first) and not loose.has(contact.second)
+  )
+  2.0 * F64(firm) / F64(packing.grains.size - loose.size)
+}
+
+fn check(holds: Bool, expected: Str) {
+  if not holds { fail Unexpected { expected } }
+}
+
+data Unexpected { expected: Text }
