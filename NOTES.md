@@ -2,7 +2,7 @@
 
 ## Open questions about the spec
 - Who states the tolerance? It isn't among the things that the user gives, so the package states it: a trillionth of the box's longest side.
-- When have the grains "stopped gaining"? Here it's when they hardly move between collisions, or when the largest grain spans the box. The gain in density alone would mistake slow growth for a jam.
+- When have the grains "stopped gaining"? Here it's when they hardly move between collisions, when the largest grain spans the box, or when growth is too slow to change a radius at all. A threshold on the gain in density would mistake slow growth for a jam.
 - Which grains are "free to rattle"? Here it's those that could move, while all the others kept still, without pressing into a near contact. Papers often go on to take those away and look again. On real runs, that called every grain of a jam loose whenever a faint contact was just too wide to be listed. A group that can only move together isn't found.
 - Is the growth speed the user's all the way? Only between a thin gas and a near jam. Before that it's at least 0.1, which leaves no trace, and after it at most `settling_speed`, without which fast growth leaves too few contacts to hold the grains.
 
@@ -14,3 +14,12 @@
 5. Every near contact is listed once, and nothing else is.
 6. A grain is called loose exactly when its near contacts leave it a way to move.
 7. The same request with the same random numbers gives the same packing.
+
+## Other rules
+- No sizes give an empty packing, with a density of 0, that has stopped gaining.
+- All grains have the same mass, whatever their sizes.
+- A run stops before the first collision that its budget can't pay for, so a budget of 0 gives tiny grains.
+- A lone grain grows at a speed of at least 0.1 all the way.
+- Flights too short to tell from rounding count as a jam, however small `jam_gap` is.
+- In a small wraparound box, two grains have a contact for each side that they meet on. A grain as wide as the box has one with itself, which doesn't hold it.
+- A grain that can slide along its contacts is loose.

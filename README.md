@@ -1,3 +1,72 @@
 # grains
 
-Packs disks or balls of given relative sizes by letting them bounce while they grow, and reports their contacts and loose grains.
+Packs disks or balls of given relative sizes into a box, more densely than random dropping can. The grains start as points and bounce while they swell, by the Lubachevsky-Stillinger method. You get their positions, the fraction of space filled, their near contacts and the grains still free to rattle.
+
+Add it to a Stet program with `stet add DIR local/grains`, where DIR is this folder.
+
+```stet
+import local/grains { Container, Options }
+import random
+
+fn main() {
+  sizes = List.filled_by(200, at => if at < 50 { 2.0 } else { 1.0 })
+  box = Container.cuboid(10.0, 10.0, 10.0, :wraparound)
+  var rng = random.new(1)
+  packing = grains.pack(sizes, box, edit rng, Options { target_density: 0.6 })
+
+  match packing.outcome {
+    :reached_target => Console.print("reached {packing.density.to_fixed(3)}")
+    :stopped_gaining => Console.print("jammed early, with {packing.rattlers.size} loose")
+    :out_of_budget => Console.print("gave up after {packing.collisions} collisions")
+  }
+
+  for grain in packing.grains {
+    Console.print("{grain.center.x} {grain.center.y} {grain.center.z} {grain.radius}")
+  }
+}
+```
+
+demo/main.stet draws a jammed tray of pebbles. Build it with `stet build demo/main.stet -o tmp/demo`, and run `tmp/demo > tmp/pebbles.svg`. Use a built program for real work, since an unoptimized one is many times slower.
+
+## What you give
+- **Sizes.** Only their ratios matter. The package finds how large the grains can be in your box.
+- **A box,** with a corner at the origin. `Container.rectangle` holds disks and `Container.cuboid` holds balls, with `:solid` or `:wraparound` walls. Each axis can have its own, as in `Container { ..box, z: grains.Side { length: 2.0, walls: :solid } }`.
+- **Random numbers.** The same seed and request give the same packing.
+- **Options,** if you like:
+
+| Option | Default | Meaning |
+|-|-|-|
+| `growth_speed` | 0.01 | How fast an average grain widens, as a share of the speed at which grains move. Slower is denser, and lets equal grains crystallize. |
+| `settling_speed` | 0.001 | Growth slows to this near a jam, so that the contacts become firm. Raise it if you only need positions. |
+| `target_density` | none | Stop when the grains fill this fraction of the box. With none, go on until they jam. |
+| `collision_budget` | no limit | The most collisions to work out, counting those with walls. |
+| `jam_gap` | 1e-8 | The grains have jammed when they move less than this share of a diameter between collisions. |
+| `contact_gap` | 1e-4 | A near contact would touch if every radius were larger by this share. Keep it well above `jam_gap`. |
+
+`pack` fails with a `Problem` that names any number that's out of range. Floats set two limits: sides and speeds are from 1e-50 to 1e50, and every grain has to be able to grow to a billionth of the box's longest side.
+
+## What you get
+| Field | Meaning |
+|-|-|
+| `grains` | A `center` and a `radius` for each size, in your order. `largest_radius` is the greatest of those radii. |
+| `density` | The fraction of the box that's filled. |
+| `outcome` | `:reached_target`, `:stopped_gaining` or `:out_of_budget`. The packing is valid in all three. `collisions` says how many it took. |
+| `tolerance` | No grain overlaps another, or a solid wall, by more than this length. It's a trillionth of the box's longest side. |
+| `contacts`, `wall_contacts` | Each near contact, with its gap and which way it lies. |
+| `rattlers` | The indexes of the grains that could move, while the others keep still, without pressing into a near contact. Short of a jam, that's usually all of them. |
+
+On one core of a server, 1,000 equal balls reach a density of 0.6 in a second, and jam at 0.644 in 10 seconds. 5,000 jam in a minute. At a growth speed of 0.1, 100,000 balls reach 0.55 in 25 seconds, and a million disks reach 0.7 in two minutes and 320 MB.
+
+## What's proved, checked and tested
+**Proved,** of every packing that's returned:
+- It has one grain for each size, in order, and each radius is `size / largest size * largest_radius`.
+- It says `:reached_target` exactly when its `density` is at least the target.
+- Its count of collisions is within the budget, and equals the budget if it says `:out_of_budget`.
+
+**Checked on every call:** no grain overlaps another or a solid wall beyond the tolerance, including across wrapped edges. If one did, `pack` would panic and not return it. The search for overlaps that this check uses is only tested, against trying every pair.
+
+**Only tested:**
+- The density, the tolerance, the contacts and the absence of overlap are compared with brute force, on random boxes, sizes and options.
+- The collisions are compared with a plain simulation, and the test for a loose grain with other geometric rules.
+- Jams have the known densities and the number of contacts that a rigid frame needs.
+- Good requests are packed, bad ones are refused, runs end, and a seed repeats its packing.

@@ -14,13 +14,11 @@ import ./geometry/pairs { Sphere }
 import ./request
 import ./simulation/swelling { Rules, Swollen }
 
-pub type End = container.End
-
-pub type Wall = container.Wall
-
 pub type Container = container.Container
 pub type Side = container.Side
 pub type Walls = container.Walls
+pub type Wall = container.Wall
+pub type End = container.End
 pub type Contact = contacts.Contact
 pub type WallContact = contacts.WallContact
 pub type Options = request.Options
@@ -31,7 +29,7 @@ pub type Grain = Sphere
 
 pub type Outcome =
   | reached_target
-  // The grains jammed, or the largest grew as wide as the box.
+  // The grains jammed, the largest grew as wide as the box, or growth was too slow to register.
   | stopped_gaining
   | out_of_budget
 

@@ -151,6 +151,11 @@ test "a jam gap that's finer than rounding still ends the run" {
   expect_no_overlap(packing.grains, box, packing.tolerance)
 }
 
+test "growth that's too slow to change a radius stops, with no budget" {
+  expect packed([1.0, 1.0, 1.0], square, Options { growth_speed: 1e-30 }).outcome
+    == :stopped_gaining
+}
+
 test "each of the three outcomes is reported" {
   sizes = [3.0, 2.0, 2.0, 1.0, 1.0]
   expect packed(sizes, square, Options { target_density: 0.5 }).outcome == :reached_target

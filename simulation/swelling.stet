@@ -82,8 +82,9 @@ pub fn swell(box: Container, sizes: [F64], rules: Rules, edit rng: Rng) -> Swoll
     scale = gauge.scale_after(plan, report)
 
     is_out_of_budget = report.reached_collision_limit and collisions == rules.collision_budget
-    has_jammed = is_settling and gauge.has_jammed(plan, report)
-    if is_out_of_budget or has_jammed or scale >= gauge.last_scale {
+    if is_out_of_budget
+        or scale >= gauge.last_scale
+        or gauge.has_stalled(plan, report, is_settling) {
       return Swollen { bodies, scale, collisions, is_out_of_budget }
     }
 
@@ -194,10 +195,11 @@ fn Gauge.flew_less_than(self, diameters: F64, plan: Plan, report: Report) -> Boo
   flight < max(diameters * @mean_diameter * @scale_after(plan, report), @shortest_flight)
 }
 
-// The grains have jammed when a full round hardly moves them, or doesn't swell them at all.
-fn Gauge.has_jammed(self, plan: Plan, report: Report) -> Bool {
-  report.reached_collision_limit
-    and (@flew_less_than(@rules.jam_gap, plan, report) or @scale_after(plan, report) == plan.scale)
+// A run has stalled when a full round of settling hardly moves the grains, or when any round
+// doesn't swell them at all.
+fn Gauge.has_stalled(self, plan: Plan, report: Report, is_settling: Bool) -> Bool {
+  if @scale_after(plan, report) == plan.scale { return true }
+  is_settling and report.reached_collision_limit and @flew_less_than(@rules.jam_gap, plan, report)
 }
 
 // The leash tightens as the grains are hemmed in, and loosens if it keeps cutting rounds short.
