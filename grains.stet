@@ -79,6 +79,16 @@ pub fn pack(sizes: [F64], box: Container, edit rng: Rng, options: Options = Opti
 
   claim if succeeds { 0 <= result.collisions <= options.collision_budget }
 
+  // The simulation runs once, by the caller's own options.
+  claim if succeeds { swelling.swell.calls.size == 1 }
+  claim before swelling.swell(_, _, rules, _) {
+    identical(rules.speed, options.growth_speed)
+      and identical(rules.settling_speed, options.settling_speed)
+      and identical(rules.target_density, options.target_density)
+      and identical(rules.jam_gap, options.jam_gap)
+      and rules.collision_budget == options.collision_budget
+  }
+
   request.check(box, options)
   shares = request.shares_of_largest(sizes, box)
   swollen = swelling.swell(box, shares, rules_for(options), edit rng)

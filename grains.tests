@@ -255,3 +255,41 @@ test "the final check catches an overlap with a grain, across an edge or with a 
   expect not fits([left, left], square, 1e-12)
   expect not fits([Grain { ..left, radius: 0.51 }], looped, 1e-12)
 }
+
+// Enskog's theory says how often disks collide, so a count of collisions can serve as a clock.
+test "grains widen at the growth speed, however slow" {
+  speed = each(1e-12, 1e-9, 1e-6, 1e-4, 0.003, 0.03)
+  box = Container.rectangle(1.0, 1.0, :wraparound)
+  sizes = List.filled(100, 1.0)
+  early = packed(sizes, box, Options { growth_speed: speed, collision_budget: 200 })
+  late = packed(sizes, box, Options { growth_speed: speed, collision_budget: 1_200 })
+
+  diameter = early.largest_radius + late.largest_radius
+  density = (early.density + late.density) / 2.0
+  crowding = (1.0 - 7.0 / 16.0 * density) / (1.0 - density).powi(2)
+  collision_rate = pi.sqrt() * F64(sizes.size).powi(2) * diameter * crowding
+  time = F64(late.collisions - early.collisions) / collision_rate
+  expect (2.0 * (late.largest_radius - early.largest_radius) / time).is_near(speed, 0.1 * speed)
+}
+
+// Returns how many collisions it takes two disks to go from a rough jam to a fine one. That has to
+// be many rounds, since a jam is only noticed at the end of one.
+fn cost_of_settling(growth_speed: F64, settling_speed: F64) -> F64 {
+  options = Options { growth_speed, settling_speed }
+  rough = packed([1.0, 1.0], square, Options { ..options, jam_gap: 1e-4 })
+  fine = packed([1.0, 1.0], square, Options { ..options, jam_gap: 1e-8 })
+  F64(fine.collisions - rough.collisions)
+}
+
+test "near a jam, growth goes at the slower of the two speeds" {
+  (growth_speed, settling_speed) = each((0.1, 1e-4), (0.1, 0.003), (0.003, 0.1))
+  slowdown = cost_of_settling(growth_speed, settling_speed) / cost_of_settling(0.1, 0.001)
+  expect (slowdown * min(growth_speed, settling_speed)).is_near(0.001, 1e-4)
+}
+
+test "a jam leaves gaps of about the jam gap" {
+  jam_gap = each(0.01, 1e-4, 1e-6, 1e-10, 1e-12)
+  packing = packed([1.0, 1.0, 1.0, 1.0], square, Options { jam_gap })
+  expect packing.outcome == :stopped_gaining
+  expect jam_gap < 1.0 - packing.largest_radius / 0.25 < 4.0 * jam_gap
+}

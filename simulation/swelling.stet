@@ -67,6 +67,13 @@ pub fn swell(box: Container, sizes: [F64], rules: Rules, edit rng: Rng) -> Swoll
   claim 0 <= result.collisions <= rules.collision_budget
   claim if result.is_out_of_budget { result.collisions == rules.collision_budget }
 
+  // Every round is planned and judged by these rules.
+  claim before Gauge.plan(gauge, _, _, _, _) { identical(gauge.rules, rules) }
+  claim before Gauge.has_stalled(gauge, _, _, _) { identical(gauge.rules, rules) }
+  claim before round.play(_, _, plan) {
+    last Gauge.plan returned planned and identical(plan, planned)
+  }
+
   if sizes.is_empty() {
     return Swollen { bodies: [], scale: 0.0, collisions: 0, is_out_of_budget: false }
   }
@@ -152,6 +159,12 @@ fn Gauge.new(box: Container, sizes: [F64], rules: Rules) -> Gauge {
 }
 
 fn Gauge.plan(self, scale: F64, is_settling: Bool, leash: F64, collisions_left: Int) -> Plan {
+  // Once they're past a thin gas, the grains grow at just the speed that was asked for.
+  claim if scale >= @brisk_scale {
+    asked = if is_settling { min(@rules.speed, @rules.settling_speed) } else { @rules.speed }
+    identical(result.rate, asked / @mean_diameter)
+  }
+
   speed = @speed(scale, is_settling)
   rate = speed / @mean_diameter
 
