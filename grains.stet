@@ -79,6 +79,17 @@ pub fn pack(sizes: [F64], box: Container, edit rng: Rng, options: Options = Opti
 
   claim if succeeds { 0 <= result.collisions <= options.collision_budget }
 
+  // The contacts are those of the returned grains, and the rattlers follow from those contacts.
+  claim if succeeds {
+    identical(result.contacts, contacts.between_grains(box, result.grains, options.contact_gap))
+      and identical(
+        result.wall_contacts,
+        contacts.with_walls(box, result.grains, options.contact_gap),
+      )
+      and result.rattlers
+        == rattlers.find(box, result.grains.size, result.contacts, result.wall_contacts)
+  }
+
   // The simulation runs once, by the caller's own options.
   claim if succeeds { swelling.swell.calls.size == 1 }
   claim before swelling.swell(_, _, rules, _) {

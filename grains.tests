@@ -1,6 +1,8 @@
+import arrays
 import math { pi }
 import random
 import vectors { vec3 }
+import ./geometry/container { Point }
 import ./geometry/samples
 
 const square = Container.rectangle(1.0, 1.0, :solid)
@@ -25,6 +27,7 @@ fn expect_rules_hold(packing: Packing, sizes: [F64], box: Container, options: Op
   expect packing.tolerance == 1e-12 * max(lengths.x, max(lengths.y, lengths.z))
   expect_no_overlap(grains, box, packing.tolerance)
   expect_contacts_listed(packing, box, options.contact_gap)
+  expect_rattlers_listed(packing, box)
 
   filled = grains.sum(grain => {
     disk = pi * (grain.radius / lengths.x) * (grain.radius / lengths.y)
@@ -102,6 +105,31 @@ fn expect_contacts_listed(packing: Packing, box: Container, slack: F64) {
   expect packing.contacts.map(contact => (contact.first, contact.second)).is_sorted()
 }
 
+// Judges each grain by the contacts that were returned.
+fn expect_rattlers_listed(packing: Packing, box: Container) {
+  var loose = List<Int>()
+  for at in 0..packing.grains.size {
+    var directions = List<Point>()
+    for Contact { first, second, direction, .. } in packing.contacts {
+      if first == at and second != at { directions.push(direction) }
+      if first != at and second == at { directions.push(direction.scale(-1.0)) }
+    }
+
+    for WallContact { grain, wall, .. } in packing.wall_contacts {
+      if grain != at { continue }
+      sign = if wall.end is :low { -1.0 } else { 1.0 }
+      [x, y, z] = arrays.map([0, 1, 2], axis => if axis == wall.axis { sign } else { 0.0 })
+      directions.push(vec3(x, y, z))
+    }
+
+    // A move that presses by under a millionth may be taken for a slide, or it may not.
+    grip = samples.grip(box, directions)
+    if grip <= 1e-9 or (grip <= 1e-6 and packing.rattlers.has(at)) { loose.push(at) }
+  }
+
+  expect packing.rattlers == loose
+}
+
 test "any request is packed by the rules" (seed: u32) {
   var rng = random.new(seed)
   box = samples.random_box(edit rng)
@@ -112,6 +140,7 @@ test "any request is packed by the rules" (seed: u32) {
     settling_speed: [0.001, 0.1, 100.0][rng.below(3)],
     target_density: if rng.chance(0.5) { 1.0 - rng.float() } else { none },
     collision_budget: [0, 1, 200, 5_000][rng.below(4)],
+    jam_gap: [1e-12, 1e-8, 1e-3, 0.9][rng.below(4)],
     contact_gap: [1e-5, 0.01, 0.9][rng.below(3)],
   }
 
@@ -184,6 +213,20 @@ test "four disks jam in a square, and a speck rattles between them" {
   expect packing.outcome == :stopped_gaining and packing.grains[0].radius.is_near(0.25, 1e-6)
   expect packing.contacts.size == 4 and packing.wall_contacts.size == 8
   expect packing.rattlers == [2]
+}
+
+test "the contact gap decides which grains are held, and moves none of them" {
+  sizes = [1.0, 1.0, 1.0, 1.0]
+  (contact_gap, is_held) = each((0.0, false), (1e-12, false), (1e-6, true), (1.0, true))
+  jammed = packed(sizes, square, Options { contact_gap })
+  expect jammed.rattlers.size == if is_held { 0 } else { 4 }
+  expect jammed.grains == packed(sizes, square).grains
+
+  // These are 1% short of touching, so only a wide gap holds them.
+  options = Options { target_density: pi / 4.0 * 0.99 * 0.99, contact_gap }
+  slack = packed(sizes, square, options)
+  expect slack.rattlers.size == if contact_gap == 1.0 { 0 } else { 4 }
+  expect_rules_hold(slack, sizes, square, options)
 }
 
 // Maxwell's count says that a rigid frame needs more contacts than it has ways to move.

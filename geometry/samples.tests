@@ -39,3 +39,26 @@ fn offsets_along(side: Side?, furthest: Size) -> List<F64> {
   some(Side { length, walls: :wraparound }) = side else return [0.0]
   List.filled_by(2 * furthest + 1, at => F64(at - furthest) * length)
 }
+
+// Returns how hard the easiest move presses into contacts in these directions, as a share of its
+// length. That's above 0 only if they hold the grain. The easiest move is straight at a face of the
+// directions' convex hull, so this tries every face that they could have.
+pub fn grip(box: Container, directions: [Point]) -> F64 {
+  var normals = List<Point>()
+  for i, a in directions {
+    for j, b in directions[..i] {
+      if box.z is none {
+        normals.push(vec3(a.y - b.y, b.x - a.x, 0.0))
+      } else {
+        for c in directions[..j] { normals.push((b - a).cross(c - a)) }
+      }
+    }
+  }
+
+  grips = normals.filter_map(normal => normal.normalize()).map(way => {
+    presses = directions.map(direction => direction.dot(way))
+    min(presses.max() else 0.0, -(presses.min() else 0.0))
+  })
+
+  grips.min() else 0.0
+}
