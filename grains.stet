@@ -9,6 +9,7 @@ pub module
 import random { Rng }
 import ./analysis/contacts
 import ./analysis/rattlers
+import ./geometry/clearance
 import ./geometry/container
 import ./geometry/pairs { Sphere }
 import ./request
@@ -65,7 +66,18 @@ pub fn pack(sizes: [F64], box: Container, edit rng: Rng, options: Options = Opti
     }
   }
 
-  claim if succeeds { fits(result.grains, box, result.tolerance) }
+  // No grain overlaps another, or a solid wall, by more than a trillionth of the longest side.
+  claim if succeeds {
+    identical(
+      result.tolerance,
+      1e-12 * max(max(box.x.length, box.y.length), box.z?.length else 0.0),
+    )
+  }
+
+  claim if succeeds { clearance.none_overlap(box, result.grains, result.tolerance) }
+  claim if succeeds {
+    every grain in result.grains { clearance.is_inside(box, grain, result.tolerance) }
+  }
 
   // The outcome is true, and the budget is kept whatever the outcome.
   claim if succeeds {
@@ -109,7 +121,7 @@ pub fn pack(sizes: [F64], box: Container, edit rng: Rng, options: Options = Opti
   })
 
   tolerance = request.tolerance_in_boxes * container.longest_side(box)
-  if not fits(grains, box, tolerance) { panic("the simulation left grains overlapping") }
+  if not clearance.fits(box, grains, tolerance) { panic("the simulation left grains overlapping") }
 
   density = swelling.density_at(box, shares, swollen.scale)
   outcome = outcome_of(density, options.target_density, swollen.is_out_of_budget)
@@ -141,12 +153,4 @@ fn rules_for(options: Options) -> Rules {
 fn outcome_of(density: F64, target_density: F64?, is_out_of_budget: Bool) -> Outcome {
   if target_density is some(target) and density >= target { return :reached_target }
   if is_out_of_budget { :out_of_budget } else { :stopped_gaining }
-}
-
-// Checks that no grain overlaps another, or a solid wall, by more than the tolerance.
-fn fits(grains: [Grain], box: Container, tolerance: F64) -> Bool {
-  cores = grains.map(grain => Sphere { ..grain, radius: max(grain.radius - tolerance / 2.0, 0.0) })
-  pairs.overlapping(box, cores).is_empty() and box.solid_walls().all(wall => {
-    grains.all(grain => box.distance_to(wall, grain.center) >= grain.radius - tolerance)
-  })
 }

@@ -287,18 +287,6 @@ test "a bad option is refused" {
   expect packed([1.0], square, Options { contact_gap: bad - 0.5 }) fails :bad_contact_gap
 }
 
-test "the final check catches an overlap with a grain, across an edge or with a wall" {
-  looped = Container.rectangle(1.0, 1.0, :wraparound)
-  left = Grain { center: vec3(0.1, 0.5, 0.0), radius: 0.1 }
-  right = Grain { center: vec3(0.9, 0.5, 0.0), radius: 0.1 }
-  expect fits([left, right], looped, 1e-12) and fits([left, right], square, 1e-12)
-
-  swollen = Grain { ..right, radius: 0.1 + 2e-12 }
-  expect not fits([left, swollen], looped, 1e-12) and not fits([swollen], square, 1e-12)
-  expect not fits([left, left], square, 1e-12)
-  expect not fits([Grain { ..left, radius: 0.51 }], looped, 1e-12)
-}
-
 // Enskog's theory says how often disks collide, so a count of collisions can serve as a clock.
 test "grains widen at the growth speed, however slow" {
   speed = each(1e-12, 1e-9, 1e-6, 1e-4, 0.003, 0.03)
