@@ -66,6 +66,11 @@ pub fn pack(sizes: [F64], box: Container, edit rng: Rng, options: Options = Opti
     }
   }
 
+  // No grain is a mere point.
+  claim if succeeds {
+    every grain in result.grains { grain.radius > 0.0 }
+  }
+
   // No grain overlaps another, or a solid wall, by more than a trillionth of the longest side.
   claim if succeeds {
     identical(
@@ -119,6 +124,10 @@ pub fn pack(sizes: [F64], box: Container, edit rng: Rng, options: Options = Opti
     center: swollen.bodies[at].center,
     radius: shares[at] * swollen.scale,
   })
+
+  if not grains.all(grain => grain.radius > 0.0) {
+    panic("the simulation left a grain with no size")
+  }
 
   tolerance = request.tolerance_in_boxes * container.longest_side(box)
   if not clearance.fits(box, grains, tolerance) { panic("the simulation left grains overlapping") }

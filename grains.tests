@@ -324,3 +324,15 @@ test "a jam leaves gaps of about the jam gap" {
   expect packing.outcome == :stopped_gaining
   expect jam_gap < 1.0 - packing.largest_radius / 0.25 < 4.0 * jam_gap
 }
+
+// Such a grain used to hit its wall at time 0, so that a budget of 0 left every radius at 0.
+test "a random number of exactly 0 doesn't start a grain on a wall" {
+  seed = -0x3C6E_F372_FE94_F82A
+  var rng = random.new(seed)
+  expect rng.float() == 0.0
+
+  box = each(square, Container.cuboid(1.0, 1.0, 1.0, :solid))
+  sizes = List.filled(each(1, 3), 1.0)
+  options = Options { collision_budget: 0 }
+  expect_rules_hold(packed(sizes, box, options, seed), sizes, box, options)
+}

@@ -102,10 +102,20 @@ pub fn swell(box: Container, sizes: [F64], rules: Rules, edit rng: Rng) -> Swoll
 
 fn scatter(box: Container, sizes: [F64], edit rng: Rng) -> List<Body> {
   sizes.map(size => Body {
-    center: container.point_by(box, axis => rng.float() * box.side(axis).length),
+    center: container.point_by(box, axis => float_above_zero(edit rng) * box.side(axis).length),
     velocity: container.point_by(box, _ => rng.normal()),
     size,
   })
+}
+
+// A grain that started on a wall could hit it at once, before it had any size.
+fn float_above_zero(edit rng: Rng) -> F64 {
+  claim result > 0.0
+
+  loop {
+    drawn = rng.float()
+    if drawn > 0.0 { return drawn }
+  }
 }
 
 // Takes out the heat that growth has put in.
