@@ -8,6 +8,7 @@ pub module
 
 import random { Rng }
 import ./analysis/contacts
+import ./analysis/density
 import ./analysis/rattlers
 import ./geometry/clearance
 import ./geometry/container
@@ -84,6 +85,11 @@ pub fn pack(sizes: [F64], box: Container, edit rng: Rng, options: Options = Opti
     every grain in result.grains { clearance.is_inside(box, grain, result.tolerance) }
   }
 
+  // The density is that of the returned grains.
+  claim if succeeds {
+    identical(result.density, density.of_grains(box, result.grains))
+  }
+
   // The outcome is true, and the budget is kept whatever the outcome.
   claim if succeeds {
     (result.outcome is :reached_target)
@@ -132,14 +138,14 @@ pub fn pack(sizes: [F64], box: Container, edit rng: Rng, options: Options = Opti
   tolerance = request.tolerance_in_boxes * container.longest_side(box)
   if not clearance.fits(box, grains, tolerance) { panic("the simulation left grains overlapping") }
 
-  density = swelling.density_at(box, shares, swollen.scale)
-  outcome = outcome_of(density, options.target_density, swollen.is_out_of_budget)
+  filled = density.of_grains(box, grains)
+  outcome = outcome_of(filled, options.target_density, swollen.is_out_of_budget)
   grain_contacts = contacts.between_grains(box, grains, options.contact_gap)
   wall_contacts = contacts.with_walls(box, grains, options.contact_gap)
   Packing {
     grains,
     largest_radius: swollen.scale,
-    density,
+    density: filled,
     outcome,
     collisions: swollen.collisions,
     tolerance,
@@ -159,7 +165,7 @@ fn rules_for(options: Options) -> Rules {
   }
 }
 
-fn outcome_of(density: F64, target_density: F64?, is_out_of_budget: Bool) -> Outcome {
-  if target_density is some(target) and density >= target { return :reached_target }
+fn outcome_of(filled: F64, target_density: F64?, is_out_of_budget: Bool) -> Outcome {
+  if target_density is some(target) and filled >= target { return :reached_target }
   if is_out_of_budget { :out_of_budget } else { :stopped_gaining }
 }

@@ -185,6 +185,25 @@ test "growth that's too slow to change a radius stops, with no budget" {
     == :stopped_gaining
 }
 
+test "a target that's within reach is reached, however it rounds" (seed: u32) {
+  var rng = random.new(seed)
+  dimensions = 2 + rng.below(2)
+  side = 10.0.pow(100.0 * rng.float() - 50.0)
+  box = if dimensions == 2 {
+    Container.rectangle(side, side, :solid)
+  } else {
+    Container.cuboid(side, side, side, :wraparound)
+  }
+
+  count = 1 + rng.below(30)
+  sizes = samples.random_sizes(edit rng, count)
+  target_density =
+    0.3 * [rng.float(), 1e-100 * rng.float(), 1e-310 * rng.float(), 2e-323][rng.below(4)]
+  packing = pack(sizes, box, edit rng, Options { target_density, growth_speed: 0.1 })
+  expect packing.outcome == :reached_target
+  expect packing.density <= target_density * (1.0 + 1e-12)
+}
+
 test "each of the three outcomes is reported" {
   sizes = [3.0, 2.0, 2.0, 1.0, 1.0]
   expect packed(sizes, square, Options { target_density: 0.5 }).outcome == :reached_target

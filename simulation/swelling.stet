@@ -53,12 +53,6 @@ pub fn filling_scale(box: Container, sizes: [F64]) -> F64 {
   container.edge_of(box, box.volume() / volume)
 }
 
-// Returns the fraction of the box that the grains fill. It goes by their scale, since a tiny
-// grain's own volume can be too small for a float.
-pub fn density_at(box: Container, sizes: [F64], scale: F64) -> F64 {
-  (scale / filling_scale(box, sizes)).powi(box.dimensions())
-}
-
 // Swells the grains until one of the rules stops them. The largest size has to be 1.
 pub fn swell(box: Container, sizes: [F64], rules: Rules, edit rng: Rng) -> Swollen {
   require rules.collision_budget >= 0
