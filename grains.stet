@@ -100,6 +100,12 @@ pub fn pack(sizes: [F64], box: Container, edit rng: Rng, options: Options = Opti
     result.collisions == options.collision_budget
   }
 
+  // A run that used its whole budget has only stopped gaining if no grain could grow anyway.
+  claim if succeeds and result.outcome is :stopped_gaining and not sizes.is_empty() {
+    narrowest = min(min(box.x.length, box.y.length), box.z?.length else F64.infinity())
+    result.collisions < options.collision_budget or result.largest_radius >= narrowest / 2.0
+  }
+
   claim if succeeds { 0 <= result.collisions <= options.collision_budget }
 
   // The contacts are those of the returned grains, and the rattlers follow from those contacts.

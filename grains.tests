@@ -42,7 +42,12 @@ fn expect_rules_hold(packing: Packing, sizes: [F64], box: Container, options: Op
     :reached_target => expect target <= packing.density <= target * (1.0 + 1e-12)
     :out_of_budget =>
       expect packing.density < target and packing.collisions == options.collision_budget
-    :stopped_gaining => expect packing.density < target
+    :stopped_gaining => {
+      expect packing.density < target
+      expect packing.collisions < options.collision_budget
+        or grains.is_empty()
+        or 2.0 * packing.largest_radius == container.shortest_side(box)
+    }
   }
 }
 
@@ -218,6 +223,33 @@ test "a budget that's just enough reaches the target, and one less doesn't" {
   expect packed(sizes, square, Options { ..options, collision_budget: free.collisions }) == free
   short = packed(sizes, square, Options { ..options, collision_budget: free.collisions - 1 })
   expect short.outcome == :out_of_budget
+}
+
+test "a run has stopped gaining only if more budget would change nothing" (seed: u32) {
+  var rng = random.new(seed)
+  box = samples.random_box(edit rng)
+  count = 1 + rng.below(4)
+  sizes = samples.random_sizes(edit rng, count)
+  options = Options { growth_speed: [1e-30, 0.1, 100.0][rng.below(3)], settling_speed: 0.1 }
+  free = packed(sizes, box, options, seed)
+  expect free.outcome == :stopped_gaining
+  expect packed(sizes, box, Options { ..options, collision_budget: free.collisions + 1 }, seed)
+    == free
+
+  if free.collisions == 0 { return }
+  short =
+    packed(sizes, box, Options { ..options, collision_budget: rng.below(free.collisions) }, seed)
+  expect short.outcome == :out_of_budget and short.density <= free.density
+}
+
+test "a run that spends its whole budget says so, unless its grain spans the box" {
+  slow = Options { growth_speed: 1e-30 }
+  collision_budget = packed([1.0, 1.0, 1.0], square, slow).collisions
+  expect packed([1.0, 1.0, 1.0], square, Options { ..slow, collision_budget }).outcome
+    == :out_of_budget
+
+  looped = Container.rectangle(1.0, 1.0, :wraparound)
+  expect packed([1.0], looped, Options { collision_budget: 0 }).outcome == :stopped_gaining
 }
 
 test "the same random numbers give the same packing, and others another" {

@@ -59,7 +59,17 @@ pub fn swell(box: Container, sizes: [F64], rules: Rules, edit rng: Rng) -> Swoll
 
   claim result.bodies.size == sizes.size
   claim 0 <= result.collisions <= rules.collision_budget
-  claim if result.is_out_of_budget { result.collisions == rules.collision_budget }
+
+  // A run that has spent its budget says so, unless there was no growing left to do.
+  claim result.is_out_of_budget
+    == (result.collisions == rules.collision_budget
+      and not sizes.is_empty()
+      and not (result.scale >= spanning_scale(box)))
+
+  // With budget to spare, it only stops at its goal or when it has stalled.
+  claim if result.collisions < rules.collision_budget and not sizes.is_empty() {
+    result.scale >= Gauge(box, sizes, rules).last_scale or last Gauge.has_stalled returned true
+  }
 
   // Every round is planned and judged by these rules.
   claim before Gauge.plan(gauge, _, _, _, _) { identical(gauge.rules, rules) }
@@ -82,10 +92,11 @@ pub fn swell(box: Container, sizes: [F64], rules: Rules, edit rng: Rng) -> Swoll
     collisions += report.collisions
     scale = gauge.scale_after(plan, report)
 
-    is_out_of_budget = report.reached_collision_limit and collisions == rules.collision_budget
-    if is_out_of_budget
+    is_spent = collisions == rules.collision_budget
+    if (is_spent and report.reached_collision_limit)
         or scale >= gauge.last_scale
         or gauge.has_stalled(plan, report, is_settling) {
+      is_out_of_budget = is_spent and not (scale >= spanning_scale(box))
       return Swollen { bodies, scale, collisions, is_out_of_budget }
     }
 
