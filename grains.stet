@@ -58,7 +58,16 @@ pub data Packing {
 // Packs one grain for each size. Only the sizes' ratios matter, so they can be radii or diameters,
 // in any unit. The same arguments, with `rng` in the same state, give the same packing.
 pub fn pack(sizes: [F64], box: Container, edit rng: Rng, options: Options = Options {}) -> Packing
-    fails Problem {
+    fails Problem uses nothing {
+  // A request is refused if a number is out of range, and otherwise only for a grain that's too
+  // fine.
+  claim if request.is_in_range(box, options)
+      and sizes.all(size => size.is_finite() and size > 0.0) {
+    succeeds or fails :grain_too_fine(_)
+  } else {
+    fails
+  }
+
   // Each size gets one grain, in order, and one factor turns every size into its radius.
   claim if succeeds { result.grains.size == sizes.size }
   claim if succeeds and sizes.max() is some(largest) {

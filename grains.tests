@@ -328,6 +328,15 @@ test "a grain that would be lost in the tolerance is refused" {
   expect packed([1.0], Container.rectangle(1e10, 1.0, :solid)) fails :grain_too_fine(0)
 }
 
+// The large disk can grow as wide as the box, and four of them would fill it at 0.564 of that.
+test "a grain is too fine just below a billionth of the longest side" {
+  options = Options { collision_budget: 0 }
+  expect packed([1.0, 1.01e-9], square, options) succeeds
+  expect packed([1.0, 0.99e-9], square, options) fails :grain_too_fine(1)
+  expect packed([1.0, 1.0, 1.0, 1.0, 1.78e-9], square, options) succeeds
+  expect packed([1.0, 1.0, 1.0, 1.0, 1.77e-9], square, options) fails :grain_too_fine(4)
+}
+
 test "a bad option is refused" {
   bad = each(0.0, -1.0, F64.nan(), F64.infinity())
   expect packed([1.0], square, Options { growth_speed: bad }) fails :bad_growth_speed

@@ -61,8 +61,21 @@ Problem is Shown {
   }
 }
 
+// The ranges that a Problem's message gives.
+pub spec fn is_in_range(box: Container, options: Options) -> Bool {
+  1e-50 <= box.x.length <= 1e50
+    and 1e-50 <= box.y.length <= 1e50
+    and 1e-50 <= (box.z?.length else 1.0) <= 1e50
+    and 1e-50 <= options.growth_speed <= 1e50
+    and 1e-50 <= options.settling_speed <= 1e50
+    and 0.0 < (options.target_density else 1.0) <= 1.0
+    and options.collision_budget >= 0
+    and 0.0 < options.jam_gap < 1.0
+    and 0.0 <= options.contact_gap <= 1.0
+}
+
 pub fn check(box: Container, options: Options) fails Problem {
-  claim if succeeds { options.collision_budget >= 0 }
+  claim succeeds == is_in_range(box, options)
 
   for axis in 0..box.dimensions() {
     if not is_measure(box.side(axis).length) { fail :bad_side }
