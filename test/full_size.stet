@@ -8,6 +8,7 @@ fn main() {
   equal_balls_reach_random_close_packing()
   mixed_disks_jam_at_their_known_density()
   graded_aggregate_reaches_its_target()
+  slow_growth_lets_equal_disks_crystallize()
 }
 
 fn equal_balls_reach_random_close_packing() {
@@ -32,8 +33,24 @@ fn graded_aggregate_reaches_its_target() {
   floor_and_lid = grains.Side { length: 1.0, walls: :solid }
   box = Container { ..Container.rectangle(2.0, 2.0, :wraparound), z: floor_and_lid }
   sizes = List.filled_by(10_000, at => F64(at + 6).pow(-0.4))
-  packing = timed_pack("graded aggregate", sizes, box, Options { target_density: 0.6 })
+  packing =
+    timed_pack("graded aggregate", sizes, box, Options { target_density: 0.6, contact_gap: 0.05 })
   check(packing.outcome is :reached_target, "the target")
+}
+
+// This box has just the shape for a honeycomb of 56 disks, which fills 90.7% of it, or 89.0% if it
+// forms askew. Fast growth finds one only now and then, and otherwise jams at about 84%.
+fn slow_growth_lets_equal_disks_crystallize() {
+  check(crystals_in_six_runs(0.001) == 6, "a crystal from every slow run")
+  check(crystals_in_six_runs(1.0) <= 3, "few crystals from fast runs")
+}
+
+fn crystals_in_six_runs(growth_speed: F64) -> Int {
+  box = Container.rectangle(7.0, 8.0 * 0.75.sqrt(), :wraparound)
+  options = Options { growth_speed, jam_gap: 1e-5 }
+  var rng = random.new(1)
+  packings = List.filled_by(6, _ => grains.pack(List.filled(56, 1.0), box, edit rng, options))
+  packings.count(packing => packing.density > 0.885)
 }
 
 fn timed_pack(name: Str, sizes: [F64], box: Container, options: Options) -> Packing {
@@ -42,23 +59,27 @@ fn timed_pack(name: Str, sizes: [F64], box: Container, options: Options) -> Pack
   packing = grains.pack(sizes, box, edit rng, options)
   Console.print("{name}: density {packing.density.to_fixed(4)} in {Clock.monotonic() - start}")
   check(packing.grains.size == sizes.size, "every grain")
-  check(deepest_overlap(packing, box) <= packing.tolerance, "no overlap")
+  check_every_pair(packing, box, options.contact_gap)
   packing
 }
 
-// Tries every pair, each by its nearest image.
-fn deepest_overlap(packing: Packing, box: Container) -> F64 {
-  var deepest = 0.0
-  for at, one in packing.grains {
-    for other in packing.grains[..at] {
+// Tries every pair, each by its nearest image, for an overlap or a near contact.
+fn check_every_pair(packing: Packing, box: Container, contact_gap: F64) {
+  var near = List<(Int, Int)>()
+  for first, one in packing.grains {
+    for second in first + 1..packing.grains.size {
+      other = packing.grains[second]
       apart = other.center - one.center
       (x, y) = (shortest(apart.x, box.x), shortest(apart.y, box.y))
       z = if box.z is some(side) { shortest(apart.z, side) } else { 0.0 }
-      deepest = max(deepest, one.radius + other.radius - (x * x + y * y + z * z).sqrt())
+      (distance, reach) = ((x * x + y * y + z * z).sqrt(), one.radius + other.radius)
+      check(reach - distance <= packing.tolerance, "no overlap")
+      if distance <= reach * (1.0 + contact_gap) { near.push((first, second)) }
     }
   }
 
-  deepest
+  listed = packing.contacts.map(contact => (contact.first, contact.second))
+  check(listed == near, "each near contact once")
 }
 
 fn shortest(step: F64, side: grains.Side) -> F64 {
