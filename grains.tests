@@ -347,20 +347,60 @@ test "a bad option is refused" {
   expect packed([1.0], square, Options { contact_gap: bad - 0.5 }) fails :bad_contact_gap
 }
 
-// Enskog's theory says how often disks collide, so a count of collisions can serve as a clock.
+// Enskog's theory says how often equal grains collide in a wraparound box with sides of 1.
+fn collision_rate(box: Container, count: Int, diameter: F64, density: F64) -> F64 {
+  crowded_width = if box.z is none {
+    diameter * (1.0 - 7.0 / 16.0 * density) / (1.0 - density).powi(2)
+  } else {
+    2.0 * diameter * diameter * (1.0 - density / 2.0) / (1.0 - density).powi(3)
+  }
+
+  pi.sqrt() * F64(count * count) * crowded_width
+}
+
+// The count of collisions serves as a clock.
 test "grains widen at the growth speed, however slow" {
   speed = each(1e-12, 1e-9, 1e-6, 1e-4, 0.003, 0.03)
-  box = Container.rectangle(1.0, 1.0, :wraparound)
+  box = each(
+    Container.rectangle(1.0, 1.0, :wraparound),
+    Container.cuboid(1.0, 1.0, 1.0, :wraparound),
+  )
   sizes = List.filled(100, 1.0)
   early = packed(sizes, box, Options { growth_speed: speed, collision_budget: 200 })
   late = packed(sizes, box, Options { growth_speed: speed, collision_budget: 1_200 })
 
   diameter = early.largest_radius + late.largest_radius
-  density = (early.density + late.density) / 2.0
-  crowding = (1.0 - 7.0 / 16.0 * density) / (1.0 - density).powi(2)
-  collision_rate = pi.sqrt() * F64(sizes.size).powi(2) * diameter * crowding
-  time = F64(late.collisions - early.collisions) / collision_rate
+  rate = collision_rate(box, sizes.size, diameter, (early.density + late.density) / 2.0)
+  time = F64(late.collisions - early.collisions) / rate
   expect (2.0 * (late.largest_radius - early.largest_radius) / time).is_near(speed, 0.1 * speed)
+}
+
+test "the settling speed plays no part until the grains are within a percent of a jam" {
+  sizes = [1.0, 1.0, 1.0, 1.0]
+  options = Options { target_density: pi / 4.0 * 0.99 * 0.99 }
+  expect packed(sizes, square, Options { ..options, settling_speed: each(1e-30, 1.0) })
+    == packed(sizes, square, options)
+}
+
+test "the short flights of very fast growth aren't mistaken for a jam" {
+  speed = each(1e3, 1e12, 1e50)
+  options = Options { growth_speed: speed, settling_speed: speed, target_density: 0.7 }
+  box = Container.rectangle(1.0, 1.0, :wraparound)
+  expect packed(List.filled(50, 1.0), box, options).outcome == :reached_target
+}
+
+test "grains start all over the box" {
+  box = Container.cuboid(1.0, 3.0, 9.0, each(:solid, :wraparound))
+  packing = packed(List.filled(1_000, 1.0), box, Options { collision_budget: 0 })
+  for axis in 0..3 {
+    for quarter in 0..4 {
+      count = packing.grains.count(
+        grain => (4.0 * grain.center.component(axis) / box.side(axis).length).floor()
+          == F64(quarter)
+      )
+      expect 200 <= count <= 300
+    }
+  }
 }
 
 // Returns how many collisions it takes two disks to go from a rough jam to a fine one. That has to

@@ -38,6 +38,12 @@ test "a round stops when a grain reaches the end of its leash" {
   expect report.elapsed == 1.0 and bodies == [disk(2.0, 4.0)]
 }
 
+test "a round stops before a trapped grain has flown far enough to lose precision" {
+  var bodies = [disk(5.0, 1.0)]
+  plan = Plan { ..steady, duration: 1e6, collision_limit: 1_000, leash: 5.0 }
+  expect play(Container.rectangle(10.0, 10.0, :solid), edit bodies, plan).elapsed == 160.0
+}
+
 test "a grain that's all but frozen doesn't end the round" {
   var bodies = [disk(5.0, 3e-162)]
   expect play(Container.rectangle(10.0, 10.0, :solid), edit bodies, Plan {

@@ -180,6 +180,9 @@ fn Gauge.plan(self, scale: F64, is_settling: Bool, leash: F64, collisions_left: 
     identical(result.rate, asked / @mean_diameter)
   }
 
+  // A full round is long enough to judge a jam by, however few the grains.
+  claim result.collision_limit >= min(collisions_left, 200)
+
   speed = @speed(scale, is_settling)
   rate = speed / @mean_diameter
 
@@ -226,6 +229,11 @@ fn Gauge.flew_less_than(self, diameters: F64, plan: Plan, report: Report) -> Boo
 // A run has stalled when a full round of settling hardly moves the grains, or when any round
 // doesn't swell them at all.
 fn Gauge.has_stalled(self, plan: Plan, report: Report, is_settling: Bool) -> Bool {
+  // Grains that are still growing are never given up on after fast growth, or a few collisions.
+  claim if result and @scale_after(plan, report) != plan.scale {
+    is_settling and report.reached_collision_limit
+  }
+
   if @scale_after(plan, report) == plan.scale { return true }
   is_settling and report.reached_collision_limit and @flew_less_than(@rules.jam_gap, plan, report)
 }
