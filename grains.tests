@@ -319,6 +319,7 @@ test "no sizes give an empty box" {
 test "a bad size or side is refused" {
   bad = each(0.0, -1.0, F64.nan(), F64.infinity())
   expect packed([1.0, bad], square) fails :bad_size(1)
+  expect packed([bad, 1.0, bad], square) fails :bad_size(0)
   expect packed([1.0], Container.rectangle(bad, 1.0, :solid)) fails :bad_side
   expect packed([1.0], Container.cuboid(1.0, 1.0, bad, :solid)) fails :bad_side
 }

@@ -26,6 +26,23 @@ test "a ball in a ring needs a lid and a floor" {
   expect is_hemmed_in(deep, ring + [up, down])
 }
 
+test "a pinch that's straight but for rounding lets a disk slide out, and a bent one doesn't" {
+  (bend, is_held) = each((1e-10, false), (1e-5, true))
+  turn = each(0.0, 1.0, 2.0)
+  angles = [turn - bend, turn + pi / 2.0, turn + pi + bend]
+  expect is_hemmed_in(flat, angles.map(at_angle)) == is_held
+}
+
+// Two of the contacts are nearly opposite, so the ways out are all very close to one plane.
+test "a ball can slide along a narrow wedge" {
+  (one, other) = (vec3(1.0, 1e-5, 0.0), vec3(-1.0, 1e-5, 0.0))
+  lid = vec3(0.0, -1.0, 0.01)
+  tilted = [one, other, lid].map(
+    p => vec3(p.x, 0.6 * p.y + 0.8 * p.z, 0.6 * p.z - 0.8 * p.y).normalize_or_zero()
+  )
+  expect not is_hemmed_in(deep, tilted)
+}
+
 test "a disk is held unless half its rim is bare" (seed: u32) {
   var rng = random.new(seed)
   count = 1 + rng.below(8)

@@ -18,6 +18,19 @@ fn plain_overlaps(box: Container, spheres: [Sphere]) -> List<(Int, Int, F64, F64
   found
 }
 
+// Lists what the grid finds, in the same form.
+fn grid_overlaps(box: Container, spheres: [Sphere]) -> List<(Int, Int, F64, F64, F64)> {
+  var found = List<(Int, Int, F64, F64, F64)>()
+  for pair in overlapping(box, spheres) {
+    there = pair.image.offset(box.lengths())
+    back = pair.image.opposite().offset(box.lengths())
+    found.push((pair.first, pair.second, there.x, there.y, there.z))
+    found.push((pair.second, pair.first, back.x, back.y, back.z))
+  }
+
+  found
+}
+
 test "the grid finds the same pairs as trying them all" (seed: u32) {
   var rng = random.new(seed)
   box = samples.random_box(edit rng)
@@ -29,15 +42,24 @@ test "the grid finds the same pairs as trying them all" (seed: u32) {
     radius: size * scale,
   })
 
-  var found = List<(Int, Int, F64, F64, F64)>()
-  for pair in overlapping(box, spheres) {
-    there = pair.image.offset(box.lengths())
-    back = pair.image.opposite().offset(box.lengths())
-    found.push((pair.first, pair.second, there.x, there.y, there.z))
-    found.push((pair.second, pair.first, back.x, back.y, back.z))
+  expect grid_overlaps(box, spheres).sorted() == plain_overlaps(box, spheres).sorted()
+}
+
+// Each sphere has several neighbors, so a slip that needs a large grid loses some pair.
+test "a large grid finds the same pairs as trying them all" {
+  var rng = random.new(1)
+  box = Container {
+    ..Container.rectangle(9.0, 4.0, :solid),
+    z: each(none, container.Side { length: 2.0, walls: :wraparound }),
   }
 
-  expect found.sorted() == plain_overlaps(box, spheres).sorted()
+  widest = if box.z is none { 0.3 } else { 0.6 }
+  spheres = List.filled_by(1_500, _ => Sphere {
+    center: container.point_by(box, axis => rng.float() * box.side(axis).length),
+    radius: widest * rng.float(),
+  })
+
+  expect grid_overlaps(box, spheres).sorted() == plain_overlaps(box, spheres).sorted()
 }
 
 test "spheres in opposite corners meet only across wraparound walls" {

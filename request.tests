@@ -1,0 +1,15 @@
+test "a problem names what's wrong" {
+  (problem, subject) = each(
+    (Problem.bad_size(3), "sizes[3] "),
+    (Problem.grain_too_fine(4), "sizes[4] "),
+    (Problem.bad_side, "each side "),
+    (Problem.bad_growth_speed, "growth_speed "),
+    (Problem.bad_settling_speed, "settling_speed "),
+    (Problem.bad_target_density, "target_density "),
+    (Problem.bad_collision_budget, "collision_budget "),
+    (Problem.bad_jam_gap, "jam_gap "),
+    (Problem.bad_contact_gap, "contact_gap "),
+  )
+
+  expect "{problem}".starts_with(subject)
+}
