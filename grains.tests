@@ -387,7 +387,12 @@ test "the short flights of very fast growth aren't mistaken for a jam" {
   speed = each(1e3, 1e12, 1e50)
   options = Options { growth_speed: speed, settling_speed: speed, target_density: 0.7 }
   box = Container.rectangle(1.0, 1.0, :wraparound)
-  expect packed(List.filled(50, 1.0), box, options).outcome == :reached_target
+  sizes = List.filled(50, 1.0)
+  expect packed(sizes, box, options).outcome == :reached_target
+
+  // A run that gave up early would leave hardly any grains touching.
+  jammed = packed(sizes, box, Options { ..options, target_density: none })
+  expect jammed.contacts.size >= sizes.size
 }
 
 test "grains start all over the box" {
