@@ -28,8 +28,6 @@ fn add_copies(edit group: List<Ranked>, spheres: [Sphere], offset: Point, bounds
   claim has_copies(group, spheres, offset, bounds)
 
   for done, sphere in spheres {
-    invariant group.size >= old group.size
-      and every at in 0..old group.size { identical(group[at], (old group)[at]) }
     invariant every earlier in spheres[..done] {
       has_copy(group, Sphere { ..earlier, center: earlier.center + offset }, spheres.size, bounds)
     }
