@@ -7,9 +7,9 @@
 - Is the growth speed the user's all the way? Only between a thin gas and a near jam. Before that it's at least 0.1, which leaves no trace, and after it at most `settling_speed`, without which fast growth leaves too few contacts to hold the grains.
 
 ## Rules that must always hold
-1. Every grain that I asked for is there exactly once, in the order that I gave, and the sizes keep their ratios.
+1. Every grain that I asked for is there exactly once, in the order that I gave, and the sizes keep their ratios. None has a radius of 0.
 2. No two grains overlap by more than the stated tolerance, even across a wrapped edge, and none pokes through a solid wall.
-3. The outcome is true. "Reached the target" means that the density is at least my target, and I'm never charged more collisions than my budget.
+3. The outcome is true. "Reached the target" means that the density is at least my target, a run that my budget cut short never says that it stopped gaining, and I'm never charged more collisions than my budget.
 4. The density is the fraction of the box that the returned grains fill.
 5. Every near contact is listed once, and nothing else is.
 6. A grain is called loose exactly when its near contacts leave it a way to move.
@@ -19,6 +19,7 @@
 - No sizes give an empty packing, with a density of 0, that has stopped gaining.
 - All grains have the same mass, whatever their sizes.
 - A run stops before the first collision that its budget can't pay for, so a budget of 0 gives tiny grains.
+- A run that uses exactly its whole budget, short of its target, is out of budget even if it would have stopped there anyway. The exceptions are no sizes, and a grain that spans the box, which have stopped gaining.
 - A lone grain grows at a speed of at least 0.1 all the way.
 - Flights too short to tell from rounding count as a jam, however small `jam_gap` is.
 - In a small wraparound box, two grains have a contact for each side that they meet on. A grain as wide as the box has one with itself, which doesn't hold it.

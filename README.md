@@ -60,13 +60,24 @@ On one core of a server, 1,000 equal balls reach a density of 0.6 in a second, a
 ## What's proved, checked and tested
 **Proved,** of every packing that's returned:
 - It has one grain for each size, in order, and each radius is `size / largest size * largest_radius`.
-- It says `:reached_target` exactly when its `density` is at least the target.
-- Its count of collisions is within the budget, and equals the budget if it says `:out_of_budget`.
+- Its `density` is the returned grains' area or volume over the box's, as floats work that out.
+- It says `:reached_target` exactly when that density is at least the target.
+- Its count of collisions is within the budget, and equals the budget if it says `:out_of_budget`. A run that used its whole budget never says `:stopped_gaining`, unless it has no grains or the largest spans the box. That the count is right, and that grains which stopped gaining have really jammed, is only tested.
+- The simulation is given your speeds, target, budget and `jam_gap` unchanged, and past a thin gas it plans each round's growth from those speeds alone. What they then do to the grains is only tested.
+- The contacts are looked for among the returned grains, at your `contact_gap`, and the rattlers are judged by the returned contacts. That the right ones are found is only tested.
 
-**Checked on every call:** no grain overlaps another or a solid wall beyond the tolerance, including across wrapped edges. If one did, `pack` would panic and not return it. The search for overlaps that this check uses is only tested, against trying every pair.
+It's also proved that a number that's out of range is refused, and that any other request is refused only as `:grain_too_fine`. Which grains are too fine is only tested. The compiler checks that `pack` reads no clock or anything else but its arguments.
+
+**Checked on every call.** If one of these were false, `pack` would panic and not return the packing:
+- Every radius is above 0.
+- No grain overlaps another or a solid wall by more than the tolerance, which is a trillionth of the longest side. That includes overlaps across wrapped edges, and of a grain with itself.
+- Along a wraparound axis, every center is in the box.
+
+The check for overlaps has a search of its own, which is proved to miss no pair, in the box or in any copy of it that adjoins it. Its distances are floats, whose rounding is about a thousandth of the tolerance at most. That the simulation always passes these checks is only tested.
 
 **Only tested:**
-- The density, the tolerance, the contacts and the absence of overlap are compared with brute force, on random boxes, sizes and options.
+- The density, the contacts, the rattlers and the absence of overlap are compared with brute force, on random boxes, sizes and options. So are the contacts between 10,000 grains. A grain that could escape by pressing into a contact by under a millionth of its move may be called either loose or held.
 - The collisions are compared with a plain simulation, and the test for a loose grain with other geometric rules.
+- Grains widen at `growth_speed`, as timed by kinetic theory, and slow growth makes crystals. A jam's cost follows `settling_speed`, and the gaps that it leaves follow `jam_gap`.
 - Jams have the known densities and the number of contacts that a rigid frame needs.
-- Good requests are packed, bad ones are refused, runs end, and a seed repeats its packing.
+- A target that's within reach is reached, runs end, and a seed repeats its packing.
