@@ -1,4 +1,3 @@
-import arrays
 import math { pi }
 import random
 import vectors { vec3 }
@@ -123,8 +122,8 @@ fn expect_rattlers_listed(packing: Packing, box: Container) {
     for WallContact { grain, wall, .. } in packing.wall_contacts {
       if grain != at { continue }
       sign = if wall.end is :low { -1.0 } else { 1.0 }
-      [x, y, z] = arrays.map([0, 1, 2], axis => if axis == wall.axis { sign } else { 0.0 })
-      directions.push(vec3(x, y, z))
+      along = vec3(F64(Int(wall.axis == 0)), F64(Int(wall.axis == 1)), F64(Int(wall.axis == 2)))
+      directions.push(along.scale(sign))
     }
 
     // A move that presses by under a millionth may be taken for a slide, or it may not.
