@@ -2,6 +2,7 @@
 // packings.
 
 import grains { Container, Options, Packing }
+import math { pi }
 import random
 
 fn main() {
@@ -9,6 +10,7 @@ fn main() {
   mixed_disks_jam_at_their_known_density()
   graded_aggregate_reaches_its_target()
   slow_growth_lets_equal_disks_crystallize()
+  slow_growth_leaves_sand_evenly_spread()
 }
 
 fn equal_balls_reach_random_close_packing() {
@@ -51,6 +53,30 @@ fn crystals_in_six_runs(growth_speed: F64) -> Int {
   var rng = random.new(1)
   packings = List.filled_by(6, _ => grains.pack(List.filled(56, 1.0), box, edit rng, options))
   packings.count(packing => packing.density > 0.885)
+}
+
+// A stone that widens faster than the sand moves heaps it up, or drives it off. The low target
+// leaves the sand no time to spread out again.
+fn slow_growth_leaves_sand_evenly_spread() {
+  box = Container.rectangle(1.0, 1.0, :wraparound)
+  sizes = List.filled_by(5_001, at => if at == 0 { 100.0 } else { 1.0 })
+  options = Options { growth_speed: 0.001, target_density: 0.05 }
+  packing = timed_pack("a stone in sand", sizes, box, options)
+
+  // Chance alone changes the count in this ring by about 7%.
+  stone = packing.grains[0]
+  (inner, outer) = (stone.radius, 1.5 * stone.radius)
+  count = packing.grains[1..].count(sand => {
+    apart = sand.center - stone.center
+    shortest(apart.x, box.x).hypot(shortest(apart.y, box.y)) < outer
+  })
+
+  fair_share = 5_000.0 * pi * (outer * outer - inner * inner) / (1.0 - pi * inner * inner)
+  crowding = F64(count) / fair_share
+  check(
+    crowding.is_near(1.0, 0.25),
+    "even sand by the stone, not {crowding.to_fixed(2)} times that",
+  )
 }
 
 fn timed_pack(name: Str, sizes: [F64], box: Container, options: Options) -> Packing {
