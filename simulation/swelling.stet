@@ -174,11 +174,20 @@ fn Gauge.new(box: Container, sizes: [F64], rules: Rules) -> Gauge {
 }
 
 fn Gauge.plan(self, scale: F64, is_settling: Bool, leash: F64, collisions_left: Int) -> Plan {
-  // Once they're past a thin gas, the grains grow at just the speed that was asked for.
-  claim if scale >= @brisk_scale {
-    asked = if is_settling { min(@rules.speed, @rules.settling_speed) } else { @rules.speed }
-    identical(result.rate, asked / @mean_diameter)
+  spec asked_speed = if is_settling {
+    min(@rules.speed, @rules.settling_speed)
+  } else {
+    @rules.speed
   }
+
+  spec is_as_asked = identical(result.rate, asked_speed / @mean_diameter)
+
+  // Once they're past a thin gas, the grains grow at just the speed that was asked for.
+  claim if scale >= @brisk_scale { is_as_asked }
+
+  // Unless it was asked for, not even the largest grain widens at more than a tenth of the speed at
+  // which grains move. Any faster, and it would sweep the others up.
+  claim is_as_asked or 2.0 * result.rate <= 0.1
 
   // A full round is long enough to judge a jam by, however few the grains.
   claim result.collision_limit >= min(collisions_left, 200)
