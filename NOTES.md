@@ -4,7 +4,7 @@
 - Who states the tolerance? It isn't among the things that the user gives, so the package states it: a trillionth of the box's longest side.
 - When have the grains "stopped gaining"? Here it's when they hardly move between collisions, when the largest grain spans the box, or when growth is too slow to change a radius at all. A threshold on the gain in density would mistake slow growth for a jam.
 - Which grains are "free to rattle"? Here it's those that could move, while all the others kept still, without pressing into a near contact. Papers often go on to take those away and look again. On real runs, that called every grain of a jam loose whenever a faint contact was just too wide to be listed. A group that can only move together isn't found.
-- Is the growth speed the user's all the way? Only between a thin gas and a near jam. Before that it's at least 0.1, which leaves no trace, and after it at most `settling_speed`, without which fast growth leaves too few contacts to hold the grains.
+- Is the growth speed the user's all the way? Only between a thin gas and a near jam. Below 5% full, the largest grain widens at a speed of at least 0.1, which is too slow to sweep the others up. Near a jam the speed is at most `settling_speed`, without which fast growth leaves too few contacts to hold the grains.
 
 ## Rules that must always hold
 1. Every grain that I asked for is there exactly once, in the order that I gave, and the sizes keep their ratios. None has a radius of 0.

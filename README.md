@@ -55,7 +55,7 @@ demo/main.stet draws a jammed tray of pebbles. Build it with `stet build demo/ma
 | `contacts`, `wall_contacts` | Each near contact, with its gap and which way it lies. |
 | `rattlers` | The indexes of the grains that could move, while the others keep still, without pressing into a near contact. Short of a jam, that's usually all of them. |
 
-On one core of a server, 1,000 equal balls reach a density of 0.6 in a second, and jam at 0.644 in 10 seconds. 5,000 jam in a minute. At a growth speed of 0.1, 100,000 balls reach 0.55 in 25 seconds, and a million disks reach 0.7 in two minutes and 320 MB.
+On one core of a server, 1,000 equal balls reach a density of 0.6 in a second, and jam at about 0.64 in 10 seconds. 5,000 jam in a minute. At a growth speed of 0.1, 100,000 balls reach 0.55 in 25 seconds, and a million disks reach 0.7 in two minutes and 320 MB.
 
 ## What's proved, checked and tested
 **Proved,** of every packing that's returned:

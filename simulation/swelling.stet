@@ -13,8 +13,9 @@ import ./round { Body, Plan, Report }
 const collisions_per_grain = 20
 const extra_collisions = 200
 
-// Below this density the grains are a thin gas, which keeps no trace of how fast it grew. So they
-// grow at least at the brisk speed, or slow growth could go on for ages with no collision to count.
+// Below this density the grains are a thin gas, which keeps no trace of how fast it grew, as long
+// as they move much faster than any of them widens. So the largest widens at least at the brisk
+// speed, or slow growth could go on for ages with no collision to count.
 const dilute_density = 0.05
 const brisk_speed = 0.1
 
@@ -192,8 +193,8 @@ fn Gauge.plan(self, scale: F64, is_settling: Bool, leash: F64, collisions_left: 
   // A full round is long enough to judge a jam by, however few the grains.
   claim result.collision_limit >= min(collisions_left, 200)
 
-  speed = @speed(scale, is_settling)
-  rate = speed / @mean_diameter
+  rate = @rate(scale, is_settling)
+  speed = rate * @mean_diameter
 
   // The neighbor lists have to allow for all the growth that a round could bring. So it ends once
   // the mean grain has widened by a quarter of a leash, or has had time to fly 50 of them.
@@ -207,9 +208,11 @@ fn Gauge.plan(self, scale: F64, is_settling: Bool, leash: F64, collisions_left: 
   }
 }
 
-fn Gauge.speed(self, scale: F64, is_settling: Bool) -> F64 {
-  asked = if is_settling { min(@rules.speed, @rules.settling_speed) } else { @rules.speed }
-  if scale < @brisk_scale { max(asked, brisk_speed) } else { asked }
+// Returns how fast the scale, which is the largest grain's radius, is to grow.
+fn Gauge.rate(self, scale: F64, is_settling: Bool) -> F64 {
+  speed = if is_settling { min(@rules.speed, @rules.settling_speed) } else { @rules.speed }
+  asked = speed / @mean_diameter
+  if scale < @brisk_scale { max(asked, brisk_speed / 2.0) } else { asked }
 }
 
 // Returns the scale at which growth next changes its speed or ends.
