@@ -43,6 +43,14 @@ test "a ball can slide along a narrow wedge" {
   expect not is_hemmed_in(deep, tilted)
 }
 
+// Two specks that are side by side on a large ball touch it in nearly the same direction.
+test "a ball can slide out from between a wall and two specks" {
+  turn = each(0.5, 1.0, 2.0)
+  (y, z) = (1e-5 * turn.cos(), 1e-5 * turn.sin())
+  specks = [vec3(1.0, y, z), vec3(1.0, -y, -z)].map(p => p.normalize_or_zero())
+  expect not is_hemmed_in(deep, specks + [vec3(-1.0, 0.0, 0.0)])
+}
+
 test "a disk is held unless half its rim is bare" (seed: u32) {
   var rng = random.new(seed)
   count = 1 + rng.below(8)
