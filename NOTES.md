@@ -1,9 +1,10 @@
 # Notes
 
 ## Open questions about the spec
+- Whose speed is the growth speed? Here it's that of a grain of average volume, so a few coarse grains among many fine ones can widen faster than the fine ones move. At a speed of 0.1, a disk 300 times as wide as 30,000 others has six times its share of them heaped against it when the box is 40% full. Ten such disks among 100,000 take over nine minutes to reach 0.6, and under one at the default speed. Making it the largest grain's speed would keep every mix even, but would slow a wide mix by the ratio of its largest grain to its average one.
 - Who states the tolerance? It isn't among the things that the user gives, so the package states it: a trillionth of the box's longest side.
-- When have the grains "stopped gaining"? Here it's when they hardly move between collisions, when the largest grain spans the box, or when growth is too slow to change a radius at all. A threshold on the gain in density would mistake slow growth for a jam.
-- Which grains are "free to rattle"? Here it's those that could move, while all the others kept still, without pressing into a near contact. Papers often go on to take those away and look again. On real runs, that called every grain of a jam loose whenever a faint contact was just too wide to be listed. A group that can only move together isn't found.
+- When have the grains "stopped gaining"? Here it's when they hardly move between collisions, when the largest grain spans the box, or when growth is too slow to change a radius at all. A threshold on the gain in density would mistake slow growth for a jam. But a nearly straight row of grains can look jammed just before it buckles. That has cost at most 0.00002 of density in trials at the default `settling_speed`, and very rarely as much as 0.03 at a speed of 0.1. Should each jam be confirmed by holding the sizes still for a while? That would cost every run some thousands of collisions.
+- Which grains are "free to rattle"? Here it's those that could move, while all the others kept still, without pressing into a near contact. Papers often go on to take those away and look again. On real runs, that called every grain of a jam loose whenever a faint contact was just too wide to be listed. A group that can only move together isn't found, and a coarse grain in a fluid of fine ones can count as held, since so many of them are near it.
 - Is the growth speed the user's all the way? Only between a thin gas and a near jam. Below 5% full, the largest grain widens at a speed of at least 0.1, which is too slow to sweep the others up. Near a jam the speed is at most `settling_speed`, without which fast growth leaves too few contacts to hold the grains.
 
 ## Rules that must always hold

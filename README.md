@@ -37,11 +37,13 @@ demo/main.stet draws a jammed tray of pebbles. Build it with `stet build demo/ma
 | Option | Default | Meaning |
 |-|-|-|
 | `growth_speed` | 0.01 | How fast an average grain widens, as a share of the speed at which grains move. Slower is denser, and lets equal grains crystallize. |
-| `settling_speed` | 0.001 | Growth slows to this near a jam, so that the contacts become firm. Raise it if you only need positions. |
+| `settling_speed` | 0.001 | Growth slows to this near a jam, so that the contacts become firm. Raise it if you only need positions, and don't mind a rare run that stops short of a jam. |
 | `target_density` | none | Stop when the grains fill this fraction of the box. With none, go on until they jam. |
 | `collision_budget` | no limit | The most collisions to work out, counting those with walls. |
 | `jam_gap` | 1e-8 | The grains have jammed when they move less than this share of a diameter between collisions. |
 | `contact_gap` | 1e-4 | A near contact would touch if every radius were larger by this share. Keep it well above `jam_gap`. |
+
+**With a wide mix of sizes, lower `growth_speed`.** A grain that's 100 times as wide as the average one, by volume, widens 100 times as fast. Keep the largest grain's speed to about 0.1 for an even mix. Above 1, it heaps the fine grains up around itself, and the run can take far longer than a slower one.
 
 `pack` fails with a `Problem` that names any number that's out of range. Floats set two limits: sides and speeds are from 1e-50 to 1e50, and every grain has to be able to grow to a billionth of the box's longest side.
 
@@ -53,7 +55,7 @@ demo/main.stet draws a jammed tray of pebbles. Build it with `stet build demo/ma
 | `outcome` | `:reached_target`, `:stopped_gaining` or `:out_of_budget`. The packing is valid in all three. `collisions` says how many it took. |
 | `tolerance` | No grain overlaps another, or a solid wall, by more than this length. It's a trillionth of the box's longest side. |
 | `contacts`, `wall_contacts` | Each near contact, with its gap and which way it lies. |
-| `rattlers` | The indexes of the grains that could move, while the others keep still, without pressing into a near contact. Short of a jam, that's usually all of them. |
+| `rattlers` | The indexes of the grains that could move, while the others keep still, without pressing into a near contact. Short of a jam, that's usually all of them, but a large grain can be hemmed in by fine ones that are loose themselves. |
 
 On one core of a server, 1,000 equal balls reach a density of 0.6 in a second, and jam at about 0.64 in 10 seconds. 5,000 jam in a minute. At a growth speed of 0.1, 100,000 balls reach 0.55 in 25 seconds, and a million disks reach 0.7 in two minutes and 320 MB.
 
@@ -62,8 +64,8 @@ On one core of a server, 1,000 equal balls reach a density of 0.6 in a second, a
 - It has one grain for each size, in order, and each radius is `size / largest size * largest_radius`.
 - Its `density` is the returned grains' area or volume over the box's, as floats work that out.
 - It says `:reached_target` exactly when that density is at least the target.
-- Its count of collisions is within the budget, and equals the budget if it says `:out_of_budget`. A run that used its whole budget never says `:stopped_gaining`, unless it has no grains or the largest spans the box. That the count is right, and that grains which stopped gaining have really jammed, is only tested.
-- The simulation is given your speeds, target, budget and `jam_gap` unchanged, and past a thin gas it plans each round's growth from those speeds alone. What they then do to the grains is only tested.
+- Its count of collisions is within the budget, and equals the budget if it says `:out_of_budget`. A run that used its whole budget never says `:stopped_gaining`, unless it has no grains or the largest spans the box. That the count is right is only tested. A jam is judged by how little the grains move, so a run can occasionally stop gaining just before it would have slipped free.
+- The simulation is given your speeds, target, budget and `jam_gap` unchanged. It plans growth at your speeds, except in the thin gas at the start, where it hurries no grain past a speed of 0.1. Where that gas ends, when growth slows to settle, and what the speeds do to the grains are only tested.
 - The contacts are looked for among the returned grains, at your `contact_gap`, and the rattlers are judged by the returned contacts. That the right ones are found is only tested.
 
 It's also proved that a number that's out of range is refused, and that any other request is refused only as `:grain_too_fine`. Which grains are too fine is only tested. The compiler checks that `pack` reads no clock or anything else but its arguments.
@@ -78,6 +80,6 @@ The check for overlaps has a search of its own, which is proved to miss no pair,
 **Only tested:**
 - The density, the contacts, the rattlers and the absence of overlap are compared with brute force, on random boxes, sizes and options. So are the contacts between 10,000 grains. A grain that could escape by pressing into a contact by under a millionth of its move may be called either loose or held.
 - The collisions are compared with a plain simulation, and the test for a loose grain with other geometric rules.
-- Grains widen at `growth_speed`, as timed by kinetic theory, and slow growth makes crystals. A jam's cost follows `settling_speed`, and the gaps that it leaves follow `jam_gap`.
+- Grains widen at `growth_speed`, as timed by kinetic theory, and slow growth makes crystals and leaves sand evenly spread around a stone. A jam's cost follows `settling_speed`, and the gaps that it leaves follow `jam_gap`.
 - Jams have the known densities and the number of contacts that a rigid frame needs.
 - A target that's within reach is reached, runs end, and a seed repeats its packing.
