@@ -441,3 +441,17 @@ test "a random number of exactly 0 doesn't start a grain on a wall" {
   options = Options { collision_budget: 0 }
   expect_rules_hold(packed(sizes, box, options, seed), sizes, box, options)
 }
+
+// The collisions are chaotic, so a change to one rounding would give other numbers.
+test "a seed gives the packing that it always has in a box" {
+  (box, collisions, x) = each(
+    (Container.rectangle(3.0, 2.0, :solid), 10_070, 2.7419236349156324),
+    (Container.cuboid(3.0, 2.0, 2.5, :solid), 9_848, 0.32979189779502216),
+    (Container.rectangle(3.0, 2.0, :wraparound), 5_108, 2.727651965108971),
+    (Container.cuboid(3.0, 2.0, 2.5, :wraparound), 114, 0.518248938015604),
+  )
+
+  options = Options { growth_speed: 0.1, settling_speed: 0.01 }
+  packing = packed([3.0, 2.0, 2.0, 1.0, 1.0], box, options)
+  expect packing.collisions == collisions and packing.grains[4].center.x == x
+}
