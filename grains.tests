@@ -93,12 +93,14 @@ fn expect_contacts_listed(packing: Packing, box: Container, slack: F64) {
     for axis in 0..box.dimensions() {
       Side { length, walls } = box.side(axis)
       position = one.center.component(axis)
-      for (end, distance) in [(End.low, position), (End.high, length - position)] {
+      along = vec3(F64(Int(axis == 0)), F64(Int(axis == 1)), F64(Int(axis == 2)))
+      for (end, distance, sign) in [(End.low, position, -1.0), (End.high, length - position, 1.0)] {
         if walls is :wraparound or distance > one.radius * (1.0 + slack) { continue }
         wall_count += 1
         expect packing.wall_contacts.has(WallContact {
           grain: i,
           wall: Wall { axis, end },
+          direction: along.scale(sign),
           gap: distance - one.radius,
         })
       }
@@ -107,6 +109,7 @@ fn expect_contacts_listed(packing: Packing, box: Container, slack: F64) {
 
   expect packing.contacts.size == count and packing.wall_contacts.size == wall_count
   expect packing.contacts.map(contact => (contact.first, contact.second)).is_sorted()
+  expect packing.wall_contacts.map(contact => contact.grain).is_sorted()
 }
 
 // Judges each grain by the contacts that were returned.
@@ -119,11 +122,8 @@ fn expect_rattlers_listed(packing: Packing, box: Container) {
       if first != at and second == at { directions.push(direction.scale(-1.0)) }
     }
 
-    for WallContact { grain, wall, .. } in packing.wall_contacts {
-      if grain != at { continue }
-      sign = if wall.end is :low { -1.0 } else { 1.0 }
-      along = vec3(F64(Int(wall.axis == 0)), F64(Int(wall.axis == 1)), F64(Int(wall.axis == 2)))
-      directions.push(along.scale(sign))
+    for WallContact { grain, direction, .. } in packing.wall_contacts {
+      if grain == at { directions.push(direction) }
     }
 
     // A move that presses by under a millionth may be taken for a slide, or it may not.

@@ -17,7 +17,13 @@ pub data Contact {
 }
 
 // A grain that nearly touches a solid wall.
-pub data WallContact { grain: Int, wall: Wall, gap: F64 }
+pub data WallContact {
+  grain: Int,
+  wall: Wall,
+  // The unit vector from the grain's center toward the wall.
+  direction: Point,
+  gap: F64,
+}
 
 // Returns the contacts between grains, in order of `first` and then `second`.
 pub fn between_grains(box: Container, grains: [Sphere], slack: F64) -> List<Contact> {
@@ -42,7 +48,9 @@ pub fn with_walls(box: Container, grains: [Sphere], slack: F64) -> List<WallCont
   for grain, Sphere { center, radius } in grains {
     for wall in walls {
       gap = box.distance_to(wall, center) - radius
-      if gap <= radius * slack { contacts.push(WallContact { grain, wall, gap }) }
+      if gap <= radius * slack {
+        contacts.push(WallContact { grain, wall, direction: wall.direction(), gap })
+      }
     }
   }
 

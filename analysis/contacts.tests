@@ -25,6 +25,7 @@ test "with no slack, an exact touch is still a contact" {
   box = Container.rectangle(8.0, 8.0, :solid)
   disks = [disk(1.0, 4.0, 1.0), disk(2.5, 4.0, 0.5)]
   expect between_grains(box, disks, 0.0).map(contact => contact.gap) == [0.0]
+  wall = Wall { axis: 0, end: :low }
   expect with_walls(box, disks, 0.0)
-    == [WallContact { grain: 0, wall: Wall { axis: 0, end: :low }, gap: 0.0 }]
+    == [WallContact { grain: 0, wall, direction: vec3(-1.0, 0.0, 0.0), gap: 0.0 }]
 }

@@ -29,7 +29,7 @@ pub fn find(
     directions[second].push(direction.scale(-1.0))
   }
 
-  for contact in wall_contacts { directions[contact.grain].push(contact.wall.direction()) }
+  for contact in wall_contacts { directions[contact.grain].push(contact.direction) }
 
   var loose = List<Int>()
   for grain in 0..grain_count {

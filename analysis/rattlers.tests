@@ -85,6 +85,10 @@ test "a ball is held if four of its contacts surround its center" (seed: u32) {
   expect is_hemmed_in(deep, all) == is_surrounded
 }
 
+fn touching(grain: Int, wall: Wall) -> WallContact {
+  WallContact { grain, wall, direction: wall.direction(), gap: 0.0 }
+}
+
 test "the last disk in an open channel is loose, and still holds the others in" {
   // Three disks lie in a row, in a channel that's closed at its low end.
   row = List.filled_by(2, at => Contact {
@@ -94,18 +98,14 @@ test "the last disk in an open channel is loose, and still holds the others in" 
     gap: 0.0,
   })
 
-  var walls: List<WallContact> = [
-    WallContact { grain: 0, wall: Wall { axis: 0, end: :low }, gap: 0.0 },
-  ]
+  var walls: List<WallContact> = [touching(0, Wall { axis: 0, end: :low })]
   for grain in 0..3 {
-    for end in container.End.all {
-      walls.push(WallContact { grain, wall: Wall { axis: 1, end }, gap: 0.0 })
-    }
+    for end in container.End.all { walls.push(touching(grain, Wall { axis: 1, end })) }
   }
 
   expect find(flat, 3, row, walls) == [2]
 
-  walls.push(WallContact { grain: 2, wall: Wall { axis: 0, end: :high }, gap: 0.0 })
+  walls.push(touching(2, Wall { axis: 0, end: :high }))
   expect find(flat, 3, row, walls) == []
   expect find(flat, 4, row, walls) == [3]
 }
