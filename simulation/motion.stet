@@ -46,3 +46,17 @@ pub fn time_to_stray(displacement: Point, velocity: Point, limit: F64) -> F64 {
   room = max(limit * limit - displacement.length_squared(), 0.0)
   if a > 0.0 { ((b * b + a * room).sqrt() - b) / a } else { F64.infinity() }
 }
+
+// Returns how long a center takes to meet a circle that's closing in on it. The center is at
+// `offset` from the circle's, and the circle's radius is `room`, which shrinks at the speed
+// `growth`. A center that rounding has left outside counts as just touching.
+pub fn time_to_outer_wall(offset: Point, velocity: Point, room: F64, growth: F64) -> F64 {
+  radius = max(room, offset.length())
+  if radius == 0.0 { return 0.0 }
+
+  // Magnified so that the circle keeps its size, the center still flies straight, by a clock that
+  // runs faster. The plain quadratic would lose half its digits as the circle closes to a point.
+  shrinkage = growth / radius
+  magnified_time = time_to_stray(offset, velocity + offset.scale(shrinkage), radius)
+  1.0 / (1.0 / magnified_time + shrinkage)
+}

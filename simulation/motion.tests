@@ -81,3 +81,37 @@ test "a center strays when it reaches its limit" (seed: u32) {
   expect time >= 0.0 and (displacement + velocity.scale(time)).length().is_near(limit, 1e-9)
   expect time_to_stray(displacement, velocity.scale(0.0), limit) == F64.infinity()
 }
+
+test "a center meets a circle by moving, by waiting, or on its far side" {
+  (offset, still) = (vec3(3.0, 0.0, 0.0), Point.zero())
+  expect time_to_outer_wall(offset, vec3(0.0, 2.0, 0.0), 5.0, 0.0) == 2.0
+  expect time_to_outer_wall(offset, still, 5.0, 0.5).is_near(4.0, 1e-14)
+  expect time_to_outer_wall(offset, vec3(-3.0, 0.0, 0.0), 5.0, 1.0).is_near(2.0, 1e-14)
+  expect time_to_outer_wall(offset, still, 5.0, 0.0) == F64.infinity()
+}
+
+test "a center that's just outside a circle meets it at once, unless it's heading back in" {
+  offset = vec3(1.0 + 1e-15, 0.0, 0.0)
+  expect time_to_outer_wall(offset, vec3(1.0, 0.0, 0.0), 1.0, 0.0) == 0.0
+  expect time_to_outer_wall(offset, vec3(-0.25, 0.0, 0.0), 1.0, 0.5) == 0.0
+  expect time_to_outer_wall(offset, vec3(-1.0, 0.0, 0.0), 1.0, 0.0).is_near(2.0, 1e-14)
+}
+
+test "a center on the axis meets a circle that closes to a point" {
+  expect time_to_outer_wall(Point.zero(), Point.zero(), 2.0, 0.5) == 4.0
+  expect time_to_outer_wall(Point.zero(), vec3(1.0, 0.0, 0.0), each(0.0, -1e-16), 0.5) == 0.0
+}
+
+test "a center stays inside a circle until its time, and is on it then" (seed: u32) {
+  var rng = random.new(seed)
+  offset = random_point(edit rng).normalize_or_zero().scale([1e-9, 0.5, 1.0 - 1e-9][rng.below(3)])
+  velocity = random_point(edit rng)
+  growth = [1e-12, 0.1, 1.0, 1e12][rng.below(4)]
+  time = time_to_outer_wall(offset, velocity, 1.0, growth)
+  for step in 0..100 {
+    earlier = time * F64(step) / 100.0
+    expect (offset + velocity.scale(earlier)).length() < 1.0 - growth * earlier
+  }
+
+  expect (offset + velocity.scale(time)).length().is_near(1.0 - growth * time, 1e-14)
+}
