@@ -16,6 +16,8 @@ import ./geometry/pairs { Sphere }
 import ./request
 import ./simulation/swelling { Rules, Swollen }
 
+pub type Shape = container.Shape
+
 pub type Container = container.Container
 pub type Side = container.Side
 pub type Walls = container.Walls

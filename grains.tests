@@ -99,7 +99,7 @@ fn expect_contacts_listed(packing: Packing, box: Container, slack: F64) {
         wall_count += 1
         expect packing.wall_contacts.has(WallContact {
           grain: i,
-          wall: Wall { axis, end },
+          wall: :flat(axis, end),
           direction: along.scale(sign),
           gap: distance - one.radius,
         })

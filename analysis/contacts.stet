@@ -49,7 +49,7 @@ pub fn with_walls(box: Container, grains: [Sphere], slack: F64) -> List<WallCont
     for wall in walls {
       gap = box.distance_to(wall, center) - radius
       if gap <= radius * slack {
-        contacts.push(WallContact { grain, wall, direction: wall.direction(), gap })
+        contacts.push(WallContact { grain, wall, direction: box.direction_to(wall, center), gap })
       }
     }
   }

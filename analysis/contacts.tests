@@ -18,14 +18,14 @@ test "a disk as wide as the box touches itself, or both walls" {
 
   walls =
     with_walls(Container.rectangle(8.0, 2.0, :solid), disks, 1e-5).map(contact => contact.wall)
-  expect walls == [Wall { axis: 1, end: :low }, Wall { axis: 1, end: :high }]
+  expect walls == [:flat(1, :low), :flat(1, :high)]
 }
 
 test "with no slack, an exact touch is still a contact" {
   box = Container.rectangle(8.0, 8.0, :solid)
   disks = [disk(1.0, 4.0, 1.0), disk(2.5, 4.0, 0.5)]
   expect between_grains(box, disks, 0.0).map(contact => contact.gap) == [0.0]
-  wall = Wall { axis: 0, end: :low }
+  wall = Wall.flat(0, :low)
   expect with_walls(box, disks, 0.0)
     == [WallContact { grain: 0, wall, direction: vec3(-1.0, 0.0, 0.0), gap: 0.0 }]
 }

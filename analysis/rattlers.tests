@@ -86,7 +86,7 @@ test "a ball is held if four of its contacts surround its center" (seed: u32) {
 }
 
 fn touching(grain: Int, wall: Wall) -> WallContact {
-  WallContact { grain, wall, direction: wall.direction(), gap: 0.0 }
+  WallContact { grain, wall, direction: flat.direction_to(wall, Point.zero()), gap: 0.0 }
 }
 
 test "the last disk in an open channel is loose, and still holds the others in" {
@@ -98,14 +98,14 @@ test "the last disk in an open channel is loose, and still holds the others in" 
     gap: 0.0,
   })
 
-  var walls: List<WallContact> = [touching(0, Wall { axis: 0, end: :low })]
+  var walls: List<WallContact> = [touching(0, :flat(0, :low))]
   for grain in 0..3 {
-    for end in container.End.all { walls.push(touching(grain, Wall { axis: 1, end })) }
+    for end in container.End.all { walls.push(touching(grain, :flat(1, end))) }
   }
 
   expect find(flat, 3, row, walls) == [2]
 
-  walls.push(touching(2, Wall { axis: 0, end: :high }))
+  walls.push(touching(2, :flat(0, :high)))
   expect find(flat, 3, row, walls) == []
   expect find(flat, 4, row, walls) == [3]
 }

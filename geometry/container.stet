@@ -1,4 +1,5 @@
-// The box that holds the grains. It has one corner at the origin.
+// What holds the grains: a box with one corner at the origin, or a round shape that just fits in
+// such a box.
 
 import math { pi }
 import vectors { Axis, Vec3, vec3 }
@@ -12,8 +13,12 @@ pub type Walls = solid | wraparound
 // How far the box reaches along one axis, and the two walls that end it there.
 pub data Side { length: F64, walls: Walls }
 
-// A box with no z side holds disks, and one with a z side holds balls.
-pub data Container { x: Side, y: Side, z: Side? = none }
+// A round container has its diameter as its x and y sides, which are solid. Its axis runs along z,
+// and its case holds the diameter of any core.
+pub type Shape = box | round(F64?)
+
+// A container with no z side holds disks, and one with a z side holds balls.
+pub data Container { x: Side, y: Side, z: Side? = none, shape: Shape = :box }
 
 // A box for disks.
 pub fn Container.rectangle(width: F64, height: F64, walls: Walls) -> Container {
@@ -23,6 +28,21 @@ pub fn Container.rectangle(width: F64, height: F64, walls: Walls) -> Container {
 // A box for balls.
 pub fn Container.cuboid(width: F64, height: F64, depth: F64, walls: Walls) -> Container {
   Container { ..Container.rectangle(width, height, walls), z: Side { length: depth, walls } }
+}
+
+// A round container for disks. `core` is the diameter of a solid rod in its middle.
+pub fn Container.dish(diameter: F64, core: F64? = none) -> Container {
+  Container { ..Container.rectangle(diameter, diameter, :solid), shape: :round(core) }
+}
+
+// A round container for balls. `core` is the diameter of a solid rod from end to end.
+pub fn Container.cylinder(diameter: F64, height: F64, ends: Walls, core: F64? = none) -> Container {
+  Container { ..Container.dish(diameter, core), z: Side { length: height, walls: ends } }
+}
+
+// Returns the core's diameter, if there's a core.
+pub fn Container.core(self) -> F64? {
+  if @shape is :round(core) { core } else { none }
 }
 
 pub fn Container.dimensions(self) -> Int {
@@ -43,11 +63,29 @@ pub fn Container.side(self, axis: Axis) -> Side {
 // Returns the length along each axis, with 0 for the depth of a box for disks.
 pub fn Container.lengths(self) -> Point { vec3(@x.length, @y.length, @z?.length else 0.0) }
 
-// Returns the box's volume, or its area if it holds disks.
-pub fn Container.volume(self) -> F64 { @x.length * @y.length * (@z?.length else 1.0) }
+// Returns the volume that's open to the grains, or the area if they're disks.
+pub fn Container.volume(self) -> F64 {
+  @x.length * @y.length * (@z?.length else 1.0) * open_share(self)
+}
 
+// Returns the share of the space between the sides that's open to the grains.
+pub fn open_share(box: Container) -> F64 {
+  :round(core) = box.shape else return 1.0
+  (outer, inner) = (box.x.length, core else 0.0)
+
+  // A difference of squares would lose a thin ring's digits.
+  pi / 4.0 * ((outer - inner) / outer) * ((outer + inner) / outer)
+}
+
+// The width of the ring around a core counts as a side.
 pub fn shortest_side(box: Container) -> F64 {
-  min(min(box.x.length, box.y.length), box.z?.length else F64.infinity())
+  width = if box.core() is some(core) {
+    (box.x.length - core) / 2.0
+  } else {
+    min(box.x.length, box.y.length)
+  }
+
+  min(width, box.z?.length else F64.infinity())
 }
 
 pub fn longest_side(box: Container) -> F64 {
@@ -83,31 +121,61 @@ pub fn wrapped(box: Container, point: Point) -> Point {
 // The low wall of an axis is at 0, and the high one is at the side's length.
 pub type End = low | high
 
-pub data Wall { axis: Axis, end: End }
+// A flat wall is at one end of an axis, so a cylinder's ends are those of axis 2.
+pub type Wall = flat(Axis, End) | outer | core
 
 pub fn Container.solid_walls(self) -> List<Wall> {
   var walls = List<Wall>()
+  if @shape is :round(_) { walls.push(:outer) }
+  if @core() is not none { walls.push(:core) }
   for axis in 0..@dimensions() {
-    if @side(axis).walls is :solid {
-      walls.extend([Wall { axis, end: :low }, Wall { axis, end: :high }])
+    if @side(axis).walls is :solid and (@shape is :box or axis == 2) {
+      walls.extend([Wall.flat(axis, :low), Wall.flat(axis, :high)])
     }
   }
 
   walls
 }
 
-// Returns the unit vector that points from inside the box straight at this wall.
-pub fn Wall.direction(self) -> Point {
-  sign = if @end is :low { -1.0 } else { 1.0 }
-  match @axis {
+// Returns the unit vector that points from a place in the container straight at a wall.
+pub inline fn Container.direction_to(self, wall: Wall, point: Point) -> Point {
+  match wall {
+    :flat(axis, end) => toward_end(axis, end)
+    :outer => outward(self, point)
+    :core => outward(self, point).scale(-1.0)
+  }
+}
+
+fn toward_end(axis: Axis, end: End) -> Point {
+  sign = if end is :low { -1.0 } else { 1.0 }
+  match axis {
     0 => vec3(sign, 0.0, 0.0)
     1 => vec3(0.0, sign, 0.0)
     else => vec3(0.0, 0.0, sign)
   }
 }
 
-// Returns how far a point is from a wall, which is negative if it's outside.
-pub fn Container.distance_to(self, wall: Wall, point: Point) -> F64 {
-  position = point.component(wall.axis)
-  if wall.end is :low { position } else { @side(wall.axis).length - position }
+// From the axis itself, any way that's square to it leads straight out.
+fn outward(box: Container, point: Point) -> Point {
+  from_axis(box, point).normalize() else vec3(1.0, 0.0, 0.0)
 }
+
+// Returns how far a point is from a wall, which is negative if it's outside.
+pub inline fn Container.distance_to(self, wall: Wall, point: Point) -> F64 {
+  match wall {
+    :flat(axis, :low) => point.component(axis)
+    :flat(axis, :high) => @side(axis).length - point.component(axis)
+    :outer => outer_radius(self) - from_axis(self, point).length()
+    :core => from_axis(self, point).length() - core_radius(self)
+  }
+}
+
+// Returns the shortest step from a round container's axis to a point.
+pub fn from_axis(box: Container, point: Point) -> Point {
+  vec3(point.x - outer_radius(box), point.y - outer_radius(box), 0.0)
+}
+
+pub fn outer_radius(box: Container) -> F64 { box.x.length / 2.0 }
+
+// This is 0 if there's no core.
+pub fn core_radius(box: Container) -> F64 { (box.core() else 0.0) / 2.0 }

@@ -18,3 +18,31 @@ test "only wraparound walls bring a point back" {
 
   expect wrapped(box, vec3(-0.5, 3.5, 9.0)) == vec3(1.5, 3.5, 1.0)
 }
+
+test "a round container's volume leaves out its core, and its ring's width is a side" {
+  dish = Container.dish(10.0)
+  expect dish.dimensions() == 2 and dish.volume().is_near(78.540, 0.001)
+  expect shortest_side(dish) == 10.0 and longest_side(dish) == 10.0
+
+  well = Container.cylinder(10.0, 30.0, :solid, core: 6.0)
+  expect well.dimensions() == 3 and well.volume().is_near(1_507.964, 0.001)
+  expect shortest_side(well) == 2.0 and longest_side(well) == 30.0
+
+  washer = Container.cylinder(10.0, 1.0, :wraparound, core: 6.0)
+  expect shortest_side(washer) == 1.0 and longest_side(washer) == 10.0
+}
+
+test "a round container's only flat walls are its solid ends" {
+  expect Container.dish(10.0).solid_walls() == [:outer]
+  expect Container.cylinder(10.0, 8.0, :wraparound, core: 2.0).solid_walls() == [:outer, :core]
+
+  well = Container.cylinder(10.0, 8.0, :solid, core: 2.0)
+  walls = well.solid_walls()
+  expect walls == [:outer, :core, :flat(2, :low), :flat(2, :high)]
+
+  point = vec3(5.0, 1.0, 2.0)
+  expect walls.map(wall => well.distance_to(wall, point)) == [1.0, 3.0, 2.0, 6.0]
+  expect walls.map(wall => well.direction_to(wall, point))
+    == [vec3(0.0, -1.0, 0.0), vec3(0.0, 1.0, 0.0), vec3(0.0, 0.0, -1.0), vec3(0.0, 0.0, 1.0)]
+  expect well.direction_to(:outer, vec3(5.0, 5.0, 2.0)) == vec3(1.0, 0.0, 0.0)
+}

@@ -4,6 +4,32 @@ import random { Rng }
 import vectors { vec3 }
 import ./container { Container, Point, Side }
 
+pub type Kind = box | round
+
+pub fn random_container(kind: Kind, edit rng: Rng) -> Container {
+  box = random_box(edit rng)
+  if kind is :box { return box }
+
+  // Half have a core, which may be a wire or leave only a thin ring.
+  diameter = box.x.length
+  core_share = [1e-6, 0.1 + 0.7 * rng.float(), 0.95][rng.below(3)]
+  core: F64? = if rng.chance(0.5) { core_share * diameter } else { none }
+  Container { ..Container.dish(diameter, core), z: box.z }
+}
+
+// Returns a place that's open to grains.
+pub fn random_place(box: Container, edit rng: Rng) -> Point {
+  loop {
+    place = container.point_by(box, axis => rng.float() * box.side(axis).length)
+    :round(core) = box.shape else return place
+    if (core else 0.0) < 2.0 * off_axis(box, place).length() < box.x.length { return place }
+  }
+}
+
+pub fn off_axis(box: Container, place: Point) -> Point {
+  vec3(place.x - box.x.length / 2.0, place.y - box.y.length / 2.0, 0.0)
+}
+
 // Returns a box of either dimension, with any mix of walls. It may be 16 times as long as it's
 // wide.
 pub fn random_box(edit rng: Rng) -> Container {

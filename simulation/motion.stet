@@ -33,7 +33,13 @@ pub fn Approach.impulse(self) -> Point {
   normal.scale(max(closing_speed, least_rebound * @growth))
 }
 
-// Returns how long a surface takes to cross the gap to a wall, or infinity if it never will.
+// Returns the speed at which a grain's surface leaves a curved wall. One that only grazed the outer
+// wall would meet it again at once, so it leaves at some small angle at least.
+pub fn rebound_from_curve(closing_speed: F64, speed: F64, growth: F64) -> F64 {
+  max(closing_speed, least_rebound * (speed + growth))
+}
+
+// Returns how long a surface takes to cross the gap to a flat wall, or infinity if it never will.
 pub inline fn time_to_wall(gap: F64, closing_speed: F64) -> F64 {
   if closing_speed <= 0.0 { F64.infinity() } else if gap > 0.0 { gap / closing_speed } else { 0.0 }
 }

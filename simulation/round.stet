@@ -142,8 +142,14 @@ fn Round.collide(edit self, grain: Int, neighbor: Neighbor, now: F64) {
 }
 
 fn Round.hit_wall(edit self, grain: Int, wall: Wall, now: F64) {
-  closing_speed = @speed_toward(@movers[grain], wall)
-  @movers[grain].bounce(wall.direction().scale(-2.0 * closing_speed), now)
+  mover = @movers[grain]
+  direction = @box.direction_to(wall, mover.center_at(now))
+  var speed = @speed_toward(mover, direction)
+  if wall is :outer | :core {
+    speed = motion.rebound_from_curve(speed, mover.velocity.length(), mover.size * @plan.rate)
+  }
+
+  @movers[grain].bounce(direction.scale(-2.0 * speed), now)
   @predict(grain, now)
 }
 
@@ -155,8 +161,7 @@ fn Round.predict(edit self, grain: Int, now: F64) {
   if @neighbors.include_a_wall(grain) {
     radius = mover.size * @scale_at(now)
     for wall in @walls {
-      time =
-        motion.time_to_wall(@box.distance_to(wall, center) - radius, @speed_toward(mover, wall))
+      time = @time_to_wall(wall, mover, center, radius)
       if time < wait { (wait, event) = (time, :wall(wall)) }
     }
   }
@@ -232,9 +237,32 @@ inline fn Round.approach(self, mover: Mover, other: Mover, now: F64) -> Approach
   }
 }
 
-// Returns how fast the grain's surface closes in on the wall.
-fn Round.speed_toward(self, mover: Mover, wall: Wall) -> F64 {
-  mover.velocity.dot(wall.direction()) + mover.size * @plan.rate
+// Returns how long it is until a grain with this center and radius hits a wall, or infinity.
+inline fn Round.time_to_wall(self, wall: Wall, mover: Mover, center: Point, radius: F64) -> F64 {
+  if wall is :flat(_, _) {
+    closing_speed = @speed_toward(mover, @box.direction_to(wall, center))
+    return motion.time_to_wall(@box.distance_to(wall, center) - radius, closing_speed)
+  }
+
+  // Seen from along the axis, the core is just a disk that keeps still.
+  separation = container.from_axis(@box, center)
+  velocity = vec3(mover.velocity.x, mover.velocity.y, 0.0)
+  growth = mover.size * @plan.rate
+  if wall is :core {
+    Approach {
+      separation,
+      velocity,
+      reach: container.core_radius(@box) + radius,
+      growth,
+    }.time_to_touch()
+  } else {
+    motion.time_to_outer_wall(separation, velocity, container.outer_radius(@box) - radius, growth)
+  }
+}
+
+// Returns how fast the grain's surface closes in on a wall that's in this direction.
+fn Round.speed_toward(self, mover: Mover, direction: Point) -> F64 {
+  mover.velocity.dot(direction) + mover.size * @plan.rate
 }
 
 inline fn Round.scale_at(self, time: F64) -> F64 { @plan.scale + @plan.rate * time }

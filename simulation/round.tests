@@ -21,6 +21,19 @@ test "a resting disk pushes itself off a wall as it swells" {
   expect bodies == [disk(2.5, 1.0)]
 }
 
+test "a disk bounces off the core, and then the outer wall" {
+  var bodies = [disk(8.0, -1.0)]
+  report = play(Container.dish(10.0, core: 2.0), edit bodies, Plan { ..steady, duration: 3.5 })
+  expect report.collisions == 2 and bodies == [disk(8.5, -1.0)]
+}
+
+test "a disk that sets off along the outer wall makes headway, and doesn't sink into it" {
+  var bodies = [Body { ..disk(9.0, 0.0), velocity: vec3(0.0, 1.0, 0.0) }]
+  report = play(Container.dish(10.0), edit bodies, Plan { ..steady, collision_limit: 10_000 })
+  expect report.elapsed > 0.01
+  expect (bodies[0].center - vec3(5.0, 5.0, 0.0)).length() < 4.0 + 1e-12
+}
+
 test "a round stops before a collision that it can't afford" {
   var bodies = [disk(2.0, -1.0)]
   report = play(Container.rectangle(10.0, 10.0, :solid), edit bodies, Plan {
@@ -61,7 +74,7 @@ fn play_plainly(box: Container, edit bodies: [Body], plan: Plan, until: F64) -> 
     var wait = until - now, pushes = List<(Int, Point)>()
     for i, one in bodies {
       for axis in 0..box.dimensions() {
-        if box.side(axis).walls is :wraparound { continue }
+        if box.side(axis).walls is :wraparound or (box.shape is :round(_) and axis < 2) { continue }
         unit = vec3(F64(Int(axis == 0)), F64(Int(axis == 1)), F64(Int(axis == 2)))
         for (outward, place) in [(unit.scale(-1.0), 0.0), (unit, box.side(axis).length)] {
           speed = one.velocity.dot(outward) + one.size * plan.rate
@@ -70,6 +83,18 @@ fn play_plainly(box: Container, edit bodies: [Body], plan: Plan, until: F64) -> 
             (wait, pushes) = (time, [(i, outward.scale(-2.0 * speed))])
           }
         }
+      }
+
+      for (sign, diameter) in curved_walls(box) {
+        (apart, growth) = (samples.off_axis(box, one.center), one.size * plan.rate)
+        velocity = vec3(one.velocity.x, one.velocity.y, 0.0)
+        reach = diameter / 2.0 - sign * one.size * scale
+        a = velocity.dot(velocity) - growth * growth
+        b = apart.dot(velocity) + sign * reach * growth
+        time = (-b + sign * (b * b - a * (apart.dot(apart) - reach * reach)).sqrt()) / a
+        if not (0.0 <= time < wait) { continue }
+        normal = (apart + velocity.scale(time)).normalize_or_zero().scale(sign)
+        (wait, pushes) = (time, [(i, normal.scale(-2.0 * (velocity.dot(normal) + growth)))])
       }
 
       for j, other in bodies[..i] {
@@ -96,13 +121,23 @@ fn play_plainly(box: Container, edit bodies: [Body], plan: Plan, until: F64) -> 
   }
 }
 
+// Returns each curved wall's diameter, with 1 if the grains are inside it and -1 if they're
+// outside.
+fn curved_walls(box: Container) -> List<(F64, F64)> {
+  match box.shape {
+    :box => []
+    :round(none) => [(1.0, box.x.length)]
+    :round(some(core)) => [(1.0, box.x.length), (-1.0, core)]
+  }
+}
+
 test "a round has the same collisions as the plain version" (seed: u32) {
   var rng = random.new(seed)
-  box = samples.random_box(edit rng)
+  box = samples.random_container(each(samples.Kind.all), edit rng)
   side = container.shortest_side(box)
   count = 1 + rng.below(10)
   var bodies = samples.random_sizes(edit rng, count).map(size => Body {
-    center: container.point_by(box, axis => rng.float() * box.side(axis).length),
+    center: samples.random_place(box, edit rng),
     velocity: container.point_by(box, _ => 0.3 * rng.normal()),
     size,
   })
