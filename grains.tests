@@ -455,3 +455,32 @@ test "a seed gives the packing that it always has in a box" {
   packing = packed([3.0, 2.0, 2.0, 1.0, 1.0], box, options)
   expect packing.collisions == collisions and packing.grains[4].center.x == x
 }
+
+test "a core that's out of range, or isn't narrower than its container, is refused" {
+  core = each(10.0, 12.0, 0.0, -1.0, 9e-51, F64.nan(), F64.infinity())
+  sizes = List.filled(each(0, 1), 1.0)
+  expect packed(sizes, Container.dish(10.0, core)) fails :bad_core
+  expect packed(sizes, Container.cylinder(10.0, 20.0, :solid, core)) fails :bad_core
+}
+
+test "a bad diameter or height is refused as a bad side is" {
+  bad = each(0.0, -1.0, 9e-51, 2e50, F64.nan(), F64.infinity())
+  expect packed([1.0], Container.dish(bad, each(none, 1.0))) fails :bad_side
+  expect packed([1.0], Container.cylinder(bad, 1.0, :solid)) fails :bad_side
+  expect packed([1.0], Container.cylinder(1.0, bad, :wraparound)) fails :bad_side
+}
+
+test "a round container can't be made oval, or wrap around sideways" {
+  dish = Container.dish(10.0)
+  looped = Side { length: 10.0, walls: :wraparound }
+  expect packed([1.0], Container {
+    ..dish,
+    y: Side { length: 9.0, walls: :solid },
+  }) fails :bad_shape
+
+  expect packed([1.0], Container { ..dish, x: looped, y: looped }) fails :bad_shape
+}
+
+test "a ring that's only a rounding wide has no room for a grain" {
+  expect packed([1.0], Container.dish(1.0, core: 1.0 - 1e-16)) fails :grain_too_fine(0)
+}

@@ -38,6 +38,8 @@ pub type Problem =
   | bad_size(Int)
   | grain_too_fine(Int)
   | bad_side
+  | bad_shape
+  | bad_core
   | bad_growth_speed
   | bad_settling_speed
   | bad_target_density
@@ -51,6 +53,8 @@ Problem is Shown {
       :bad_size(at) => "sizes[{at}] has to be finite and above 0"
       :grain_too_fine(at) => "sizes[{at}] would be under a billionth of the box's longest side"
       :bad_side => "each side of the box has to be from 1e-50 to 1e50"
+      :bad_shape => "a round container's x and y sides have to be equal and solid"
+      :bad_core => "the core has to be from 1e-50 to 1e50, and narrower than its container"
       :bad_growth_speed => "growth_speed has to be from 1e-50 to 1e50"
       :bad_settling_speed => "settling_speed has to be from 1e-50 to 1e50"
       :bad_target_density => "target_density has to be above 0 and at most 1"
@@ -66,6 +70,8 @@ pub spec fn is_in_range(box: Container, options: Options) -> Bool {
   1e-50 <= box.x.length <= 1e50
     and 1e-50 <= box.y.length <= 1e50
     and 1e-50 <= (box.z?.length else 1.0) <= 1e50
+    and (box.shape is :box or (box.x == box.y and box.x.walls is :solid))
+    and (if box.shape is :round(some(core)) { 1e-50 <= core < box.x.length })
     and 1e-50 <= options.growth_speed <= 1e50
     and 1e-50 <= options.settling_speed <= 1e50
     and 0.0 < (options.target_density else 1.0) <= 1.0
@@ -81,6 +87,8 @@ pub fn check(box: Container, options: Options) fails Problem {
     if not is_measure(box.side(axis).length) { fail :bad_side }
   }
 
+  if box.shape is :round(_) and not (box.x == box.y and box.x.walls is :solid) { fail :bad_shape }
+  if box.core() is some(core) and not (is_measure(core) and core < box.x.length) { fail :bad_core }
   if not is_measure(options.growth_speed) { fail :bad_growth_speed }
   if not is_measure(options.settling_speed) { fail :bad_settling_speed }
   if options.target_density is some(target) and not (0.0 < target <= 1.0) {

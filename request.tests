@@ -3,6 +3,8 @@ test "a problem names what's wrong" {
     (Problem.bad_size(3), "sizes[3] "),
     (Problem.grain_too_fine(4), "sizes[4] "),
     (Problem.bad_side, "each side "),
+    (Problem.bad_shape, "a round container's "),
+    (Problem.bad_core, "the core "),
     (Problem.bad_growth_speed, "growth_speed "),
     (Problem.bad_settling_speed, "settling_speed "),
     (Problem.bad_target_density, "target_density "),
