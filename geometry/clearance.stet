@@ -7,12 +7,20 @@ import vectors { Axis, vec3 }
 import ./container { Container, Point, Side }
 import ./pairs { Sphere }
 
-// A sphere has its center between wraparound walls, and all of itself between solid ones.
+// A sphere has its center between wraparound walls, and all of itself between solid ones. In a
+// round container, all of it is also within the outer wall and outside any core.
 pub spec fn is_inside(box: Container, sphere: Sphere, tolerance: F64) -> Bool {
   (center, margin) = (sphere.center, sphere.radius - tolerance)
   is_between(box.x, center.x, margin)
     and is_between(box.y, center.y, margin)
     and if box.z is some(side) { is_between(side, center.z, margin) } else { center.z == 0.0 }
+    and if box.shape is :round(core) { is_in_ring(box.x.length, core, center, margin) }
+}
+
+spec fn is_in_ring(diameter: F64, core: F64?, center: Point, margin: F64) -> Bool {
+  off_axis = vec3(center.x - diameter / 2.0, center.y - diameter / 2.0, 0.0).length()
+  diameter / 2.0 - off_axis >= margin
+    and if core is some(width) { off_axis - width / 2.0 >= margin }
 }
 
 spec fn is_between(side: Side, position: F64, margin: F64) -> Bool {
@@ -102,10 +110,15 @@ pub fn fits(box: Container, spheres: [Sphere], tolerance: F64) -> Bool {
 fn keeps_inside(box: Container, sphere: Sphere, tolerance: F64) -> Bool {
   claim result == is_inside(box, sphere, tolerance)
 
+  margin = sphere.radius - tolerance
+  if box.shape is :round(core) {
+    if not (box.distance_to(:outer, sphere.center) >= margin) { return false }
+    if core is not none and not (box.distance_to(:core, sphere.center) >= margin) { return false }
+  }
+
   for axis in 0..box.dimensions() {
     Side { length, walls } = box.side(axis)
     position = sphere.center.component(axis)
-    margin = sphere.radius - tolerance
     is_kept = match walls {
       :solid => position >= margin and length - position >= margin
       :wraparound => 0.0 <= position <= length

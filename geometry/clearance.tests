@@ -1,5 +1,4 @@
 import random
-import ./container
 import ./samples
 
 test "the check catches an overlap with a grain, across an edge or with a wall" {
@@ -20,6 +19,20 @@ test "the check refuses a center that's outside the box, or isn't a number" {
     each(vec3(-0.1, 0.5, 0.0), vec3(0.5, 1.1, 0.0), vec3(0.5, 0.5, 0.1), vec3(F64.nan(), 0.5, 0.0))
   box = Container.rectangle(1.0, 1.0, each(:solid, :wraparound))
   expect not fits(box, [Sphere { center, radius: 0.01 }], 1e-12)
+}
+
+test "the check catches a grain that pokes through the outer wall, or into the core" {
+  box = each(Container.dish(10.0, core: 2.0), Container.cylinder(10.0, 8.0, :solid, core: 2.0))
+  z = if box.z is none { 0.0 } else { 4.0 }
+  (x, y) = each((7.4, 8.2), (3.8, 6.6))
+  touching = Sphere { center: vec3(x, y, z), radius: 1.0 }
+  expect fits(box, [touching], 1e-12)
+  expect not fits(box, [Sphere { ..touching, radius: 1.0 + 2e-12 }], 1e-12)
+
+  // These are wholly in the core, and wholly in a corner beyond the outer wall.
+  for place in [5.0, 0.5] {
+    expect not fits(box, [Sphere { center: vec3(place, place, z), radius: 0.1 }], 1e-12)
+  }
 }
 
 // Returns the most that the radii could be multiplied by, by trying every pair and wall.
@@ -45,12 +58,10 @@ fn room_to_grow(box: Container, spheres: [Sphere]) -> F64 {
 
 test "spheres fit until the first two touch, and no further" (seed: u32) {
   var rng = random.new(seed)
-  box = samples.random_box(edit rng)
+  box = samples.random_container(each(samples.Kind.all), edit rng)
   count = 1 + rng.below(4 * small_group)
-  spheres = samples.random_sizes(edit rng, count).map(radius => Sphere {
-    center: container.point_by(box, axis => rng.float() * box.side(axis).length),
-    radius,
-  })
+  spheres = samples.random_sizes(edit rng, count)
+    .map(radius => Sphere { center: samples.random_place(box, edit rng), radius })
 
   room = room_to_grow(box, spheres)
   for (factor, does_fit) in [(room, true), (room * 1.001, false)] {
