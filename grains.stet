@@ -16,9 +16,8 @@ import ./geometry/pairs { Sphere }
 import ./request
 import ./simulation/swelling { Rules, Swollen }
 
-pub type Shape = container.Shape
-
 pub type Container = container.Container
+pub type Shape = container.Shape
 pub type Side = container.Side
 pub type Walls = container.Walls
 pub type Wall = container.Wall
@@ -33,17 +32,17 @@ pub type Grain = Sphere
 
 pub type Outcome =
   | reached_target
-  // The grains jammed, the largest grew as wide as the box, or growth was too slow to register.
+  // The grains jammed, the largest spanned the container, or growth was too slow to register.
   | stopped_gaining
   | out_of_budget
 
 pub data Packing {
-  // One for each size, in the same order. Each center is in the box, but a grain may reach through
-  // a wraparound wall.
+  // One for each size, in the same order. Each center is in the container, but a grain may reach
+  // through a wraparound wall.
   grains: List<Grain>,
   // The radius of the grain with the largest size, or 0 if there are none.
   largest_radius: F64,
-  // The fraction of the box that the grains fill.
+  // The fraction of the open space that the grains fill. That leaves out a core.
   density: F64,
   outcome: Outcome,
   collisions: Int,
@@ -83,7 +82,8 @@ pub fn pack(sizes: [F64], box: Container, edit rng: Rng, options: Options = Opti
     every grain in result.grains { grain.radius > 0.0 }
   }
 
-  // No grain overlaps another, or a solid wall, by more than a trillionth of the longest side.
+  // No grain overlaps another, a solid wall or a core by more than a trillionth of the longest
+  // side.
   claim if succeeds {
     identical(
       result.tolerance,
@@ -113,7 +113,13 @@ pub fn pack(sizes: [F64], box: Container, edit rng: Rng, options: Options = Opti
 
   // A run that used its whole budget has only stopped gaining if no grain could grow anyway.
   claim if succeeds and result.outcome is :stopped_gaining and not sizes.is_empty() {
-    narrowest = min(min(box.x.length, box.y.length), box.z?.length else F64.infinity())
+    width = if box.shape is :round(some(core)) {
+      (box.x.length - core) / 2.0
+    } else {
+      min(box.x.length, box.y.length)
+    }
+
+    narrowest = min(width, box.z?.length else F64.infinity())
     result.collisions < options.collision_budget or result.largest_radius >= narrowest / 2.0
   }
 

@@ -28,10 +28,14 @@ fn expect_rules_hold(packing: Packing, sizes: [F64], box: Container, options: Op
   expect_contacts_listed(packing, box, options.contact_gap)
   expect_rattlers_listed(packing, box)
 
-  filled = grains.sum(grain => {
+  var filled = grains.sum(grain => {
     disk = pi * (grain.radius / lengths.x) * (grain.radius / lengths.y)
     if box.z is none { disk } else { disk * 4.0 / 3.0 * (grain.radius / lengths.z) }
   })
+
+  if box.shape is :round(core) {
+    filled /= pi / 4.0 * (1.0 - ((core else 0.0) / lengths.x).powi(2))
+  }
 
   expect packing.density.is_near(filled, 1e-12 * filled)
 
@@ -60,6 +64,8 @@ fn expect_no_overlap(grains: [Grain], box: Container, tolerance: F64) {
       expect margin <= one.center.component(axis) <= side.length - margin
     }
 
+    for (_, _, gap) in curved_gaps(box, one) { expect gap >= -tolerance }
+
     for j, other in grains[..i + 1] {
       for offset in offsets {
         if i == j and offset.length() == 0.0 { continue }
@@ -68,6 +74,16 @@ fn expect_no_overlap(grains: [Grain], box: Container, tolerance: F64) {
       }
     }
   }
+}
+
+// Returns each curved wall, the step from a grain's center away from the axis or toward it, and the
+// grain's gap.
+fn curved_gaps(box: Container, grain: Grain) -> List<(Wall, Point, F64)> {
+  :round(core) = box.shape else return []
+  out = samples.off_axis(box, grain.center)
+  outer = (Wall.outer, out, box.x.length / 2.0 - out.length() - grain.radius)
+  width = core else return [outer]
+  [outer, (Wall.core, out.scale(-1.0), out.length() - width / 2.0 - grain.radius)]
 }
 
 fn expect_contacts_listed(packing: Packing, box: Container, slack: F64) {
@@ -90,7 +106,19 @@ fn expect_contacts_listed(packing: Packing, box: Container, slack: F64) {
       }
     }
 
+    for (wall, toward, gap) in curved_gaps(box, one) {
+      if gap > one.radius * slack { continue }
+      wall_count += 1
+      expect packing.wall_contacts.any(contact => {
+        (contact.grain, contact.wall, contact.gap) == (i, wall, gap)
+          and contact.direction.length().is_near(1.0, 1e-12)
+          and contact.direction.z == 0.0
+          and contact.direction.dot(toward).is_near(toward.length(), 1e-14 * toward.length())
+      })
+    }
+
     for axis in 0..box.dimensions() {
+      if box.shape is :round(_) and axis < 2 { continue }
       Side { length, walls } = box.side(axis)
       position = one.center.component(axis)
       along = vec3(F64(Int(axis == 0)), F64(Int(axis == 1)), F64(Int(axis == 2)))
@@ -136,7 +164,7 @@ fn expect_rattlers_listed(packing: Packing, box: Container) {
 
 test "any request is packed by the rules" (seed: u32) {
   var rng = random.new(seed)
-  box = samples.random_box(edit rng)
+  box = samples.random_container(each(samples.Kind.all), edit rng)
   count = rng.below(16)
   sizes = samples.random_sizes(edit rng, count)
   options = Options {
@@ -157,6 +185,8 @@ test "the extremes of each range are packed by the rules" {
   box = each(
     Container.rectangle(length, 2.0 * length, walls),
     Container.cuboid(length, length, length, walls),
+    Container.cylinder(length, length, walls),
+    Container.dish(4.0 * length, core: if walls is :solid { 1e-50 } else { length }),
   )
   sizes = each([1e308, 1e308, 5e307], [5e-324, 5e-324, 1e-323], [1.0, 1.0, 1e-8])
   options = each(
@@ -170,7 +200,7 @@ test "the extremes of each range are packed by the rules" {
 
 // Such a run used to go on swelling while every move was rounded away, until grains overlapped.
 test "a jam gap that's finer than rounding still ends the run" {
-  box = Container.rectangle(19.8, 32.7, :solid)
+  box = each(Container.rectangle(19.8, 32.7, :solid), Container.dish(32.7, core: 9.8))
   sizes = List.filled_by(100, at => (3.0 * F64(at) / 100.0).exp2())
   options = Options {
     growth_speed: 1.0,
@@ -193,10 +223,11 @@ test "a target that's within reach is reached, however it rounds" (seed: u32) {
   var rng = random.new(seed)
   dimensions = 2 + rng.below(2)
   side = 10.0.pow(100.0 * rng.float() - 50.0)
-  box = if dimensions == 2 {
-    Container.rectangle(side, side, :solid)
-  } else {
-    Container.cuboid(side, side, side, :wraparound)
+  box = match (each(samples.Kind.all), dimensions) {
+    (:box, 2) => Container.rectangle(side, side, :solid)
+    (:box, _) => Container.cuboid(side, side, side, :wraparound)
+    (:round, 2) => Container.dish(side)
+    (:round, _) => Container.cylinder(side, side, :wraparound)
   }
 
   count = 1 + rng.below(30)
@@ -226,7 +257,7 @@ test "a budget that's just enough reaches the target, and one less doesn't" {
 
 test "a run has stopped gaining only if more budget would change nothing" (seed: u32) {
   var rng = random.new(seed)
-  box = samples.random_box(edit rng)
+  box = samples.random_container(each(samples.Kind.all), edit rng)
   count = 1 + rng.below(4)
   sizes = samples.random_sizes(edit rng, count)
   options = Options { growth_speed: [1e-30, 0.1, 100.0][rng.below(3)], settling_speed: 0.1 }
@@ -408,6 +439,26 @@ test "grains start all over the box" {
   }
 }
 
+test "grains start evenly all through a cylinder" {
+  core: F64? = each(none, 6.0)
+  box = Container.cylinder(10.0, 30.0, each(:solid, :wraparound), core)
+  packing = packed(List.filled(1_000, 1.0), box, Options { collision_budget: 0 })
+
+  // Each is the share of the open space that's further in, further round, or lower.
+  inner = (core else 0.0).powi(2) / 4.0
+  shares = packing.grains.map(grain => {
+    out = samples.off_axis(box, grain.center)
+    inward = (out.length_squared() - inner) / (25.0 - inner)
+    [inward, 0.5 + out.y.atan2(out.x) / (2.0 * pi), grain.center.z / 30.0]
+  })
+
+  for way in 0..3 {
+    for quarter in 0..4 {
+      expect 200 <= shares.count(share => (4.0 * share[way]).floor() == F64(quarter)) <= 300
+    }
+  }
+}
+
 // Returns how many collisions it takes two disks to go from a rough jam to a fine one. That has to
 // be many rounds, since a jam is only noticed at the end of one.
 fn cost_of_settling(growth_speed: F64, settling_speed: F64) -> F64 {
@@ -436,7 +487,14 @@ test "a random number of exactly 0 doesn't start a grain on a wall" {
   var rng = random.new(seed)
   expect rng.float() == 0.0
 
-  box = each(square, Container.cuboid(1.0, 1.0, 1.0, :solid))
+  box = each(
+    square,
+    Container.cuboid(1.0, 1.0, 1.0, :solid),
+    Container.dish(1.0),
+    Container.dish(1.0, core: 0.5),
+    Container.cylinder(1.0, 1.0, :solid, core: 0.3),
+  )
+
   sizes = List.filled(each(1, 3), 1.0)
   options = Options { collision_budget: 0 }
   expect_rules_hold(packed(sizes, box, options, seed), sizes, box, options)
@@ -479,6 +537,20 @@ test "a round container can't be made oval, or wrap around sideways" {
   }) fails :bad_shape
 
   expect packed([1.0], Container { ..dish, x: looped, y: looped }) fails :bad_shape
+}
+
+// A lone grain can grow as wide as the diameter, the ring or the height.
+test "a grain is too fine below a billionth of the diameter or the height" {
+  (box, widest_in_longest) = each(
+    (Container.dish(10.0), 1.0),
+    (Container.dish(10.0, core: 6.0), 0.2),
+    (Container.cylinder(10.0, 40.0, :solid), 0.25),
+    (Container.cylinder(10.0, 1.0, :wraparound, core: 6.0), 0.1),
+  )
+
+  options = Options { collision_budget: 0 }
+  expect packed([1.0, 1.01e-9 / widest_in_longest], box, options) succeeds
+  expect packed([1.0, 0.99e-9 / widest_in_longest], box, options) fails :grain_too_fine(1)
 }
 
 test "a ring that's only a rounding wide has no room for a grain" {

@@ -21,8 +21,8 @@ pub data Options {
   // Growth slows to this speed when the grains are nearly jammed, so that they settle into firm
   // contact. Most of a run to a jam is spent here. A higher one is quicker, and leaves more loose.
   settling_speed: F64 = 0.001,
-  // Growth stops when the grains fill this fraction of the box. With none, it goes on until they
-  // jam.
+  // Growth stops when the grains fill this fraction of the open space. With none, it goes on until
+  // they jam.
   target_density: F64? = none,
   // The most collisions to work out, counting those with walls.
   collision_budget: Int = Int.max_value(),

@@ -3,9 +3,10 @@
 // Speeds are measured against the grains' thermal speed, which is set back to 1 along each axis
 // before each round. The "mean grain" is one with the average volume.
 
-import math
+import math { tau }
 import random { Rng }
-import ../geometry/container { Container }
+import vectors { vec3 }
+import ../geometry/container { Container, Point }
 import ./round { Body, Plan, Report }
 
 // A full round has this many collisions for each grain, and a few more so that a handful of grains
@@ -34,6 +35,10 @@ const shortest_leash = 1e-12
 // sink into each other, so they count as jammed.
 const shortest_flight = 1e-15
 
+// A grain starts at least this share of the diameter from a curved wall, so that rounding can't put
+// it on the wall.
+const starting_gap = 1e-14
+
 pub data Rules {
   speed: F64,
   settling_speed: F64,
@@ -48,7 +53,7 @@ pub data Swollen { bodies: List<Body>, scale: F64, collisions: Int, is_out_of_bu
 // Returns the scale at which a grain of size 1 spans the box, and so can grow no more.
 pub fn spanning_scale(box: Container) -> F64 { container.shortest_side(box) / 2.0 }
 
-// Returns the scale at which the grains' total volume would equal the box's.
+// Returns the scale at which the grains' total volume would equal the open volume.
 pub fn filling_scale(box: Container, sizes: [F64]) -> F64 {
   volume = math.exact_sum(sizes.map(size => container.grain_volume(box, size)))
   container.edge_of(box, box.volume() / volume)
@@ -108,10 +113,24 @@ pub fn swell(box: Container, sizes: [F64], rules: Rules, edit rng: Rng) -> Swoll
 
 fn scatter(box: Container, sizes: [F64], edit rng: Rng) -> List<Body> {
   sizes.map(size => Body {
-    center: container.point_by(box, axis => float_above_zero(edit rng) * box.side(axis).length),
+    center: random_place(box, edit rng),
     velocity: container.point_by(box, _ => rng.normal()),
     size,
   })
+}
+
+// Every place that's open to the grains is as likely as any other.
+fn random_place(box: Container, edit rng: Rng) -> Point {
+  if box.shape is :box {
+    return container.point_by(box, axis => float_above_zero(edit rng) * box.side(axis).length)
+  }
+
+  (middle, gap) = (container.outer_radius(box), starting_gap * box.x.length)
+  (inner, outer) = (container.core_radius(box) + gap, middle - gap)
+  off_axis = (inner * inner + rng.float() * (outer - inner) * (outer + inner)).sqrt()
+  angle = tau * rng.float()
+  z = if box.z is some(side) { float_above_zero(edit rng) * side.length } else { 0.0 }
+  vec3(middle + off_axis * angle.cos(), middle + off_axis * angle.sin(), z)
 }
 
 // A grain that started on a wall could hit it at once, before it had any size.
