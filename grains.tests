@@ -108,11 +108,13 @@ fn expect_contacts_listed(packing: Packing, box: Container, slack: F64) {
 
     for (wall, toward, gap) in curved_gaps(box, one) {
       if gap > one.radius * slack { continue }
+      is_all_round = wall is :outer and gap + 2.0 * toward.length() <= one.radius * slack
       wall_count += 1
       expect packing.wall_contacts.any(contact => {
         (contact.grain, contact.wall, contact.gap) == (i, wall, gap)
           and contact.direction.length().is_near(1.0, 1e-12)
           and contact.direction.z == 0.0
+          and contact.is_all_round == is_all_round
           and contact.direction.dot(toward).is_near(toward.length(), 1e-14 * toward.length())
       })
     }
@@ -155,11 +157,19 @@ fn expect_rattlers_listed(packing: Packing, box: Container) {
     }
 
     // A move that presses by under a millionth may be taken for a slide, or it may not.
-    grip = samples.grip(box, directions)
+    is_sleeved = packing.wall_contacts.any(contact => contact.grain == at and contact.is_all_round)
+    grip = if is_sleeved { grip_along_axis(box, directions) } else { samples.grip(box, directions) }
     if grip <= 1e-9 or (grip <= 1e-6 and packing.rattlers.has(at)) { loose.push(at) }
   }
 
   expect packing.rattlers == loose
+}
+
+// A disk can't move along the axis at all.
+fn grip_along_axis(box: Container, directions: [Point]) -> F64 {
+  if box.z is none { return 1.0 }
+  heights = directions.map(direction => direction.z)
+  min(heights.max() else 0.0, -(heights.min() else 0.0))
 }
 
 test "any request is packed by the rules" (seed: u32) {
@@ -555,4 +565,45 @@ test "a grain is too fine below a billionth of the diameter or the height" {
 
 test "a ring that's only a rounding wide has no room for a grain" {
   expect packed([1.0], Container.dish(1.0, core: 1.0 - 1e-16)) fails :grain_too_fine(0)
+}
+
+// The middle of a dish of diameter 10.
+const middle = vec3(5.0, 5.0, 0.0)
+
+// Packs equal grains until they stop gaining, which has to be at this radius and density.
+fn jammed_equal(count: Size, box: Container, seed: Int, radius: F64, density: F64) -> Packing {
+  sizes = List.filled(count, 1.0)
+  packing = packed(sizes, box, Options {}, seed)
+  expect_rules_hold(packing, sizes, box, Options {})
+  expect packing.outcome == :stopped_gaining
+  expect packing.largest_radius.is_near(radius, 1e-5) and packing.density.is_near(density, 1e-5)
+  packing
+}
+
+fn grains_touching(packing: Packing, wall: Wall) -> List<Int> {
+  packing.wall_contacts.filter(contact => contact.wall == wall).map(contact => contact.grain)
+}
+
+test "one disk fills a dish, and is held all the way round" {
+  packing = jammed_equal(1, Container.dish(10.0), each(0..20), 5.0, 1.0)
+  expect (packing.grains[0].center - middle).length() < 1e-5
+  expect packing.wall_contacts.size == 1 and packing.rattlers == []
+  expect packing.tolerance.is_near(1e-11, 1e-26)
+}
+
+test "two equal disks jam in a dish, and are loose since only its curve holds them" {
+  packing = jammed_equal(2, Container.dish(10.0), each(0..3), 2.5, 0.5)
+  expect packing.contacts.size == 1 and packing.wall_contacts.size == 2
+  expect packing.rattlers == [0, 1]
+}
+
+test "five balls as wide as a cylinder are free to slide along it" {
+  packing = jammed_equal(5, Container.cylinder(1.0, 10.0, :solid), each(0..3), 0.5, 0.333333)
+  expect grains_touching(packing, :outer) == [0, 1, 2, 3, 4]
+  expect packing.rattlers == [0, 1, 2, 3, 4]
+}
+
+test "balls that fill a cylinder from end to end are held" {
+  packing = jammed_equal(3, Container.cylinder(1.0, 3.0, :solid), each(0..3), 0.5, 0.666667)
+  expect packing.rattlers == []
 }

@@ -23,6 +23,9 @@ pub data WallContact {
   // The unit vector from the grain's center toward the wall.
   direction: Point,
   gap: F64,
+  // The grain is near the outer wall all the way round. The direction and the gap are then those of
+  // the nearest spot.
+  is_all_round: Bool = false,
 }
 
 // Returns the contacts between grains, in order of `first` and then `second`.
@@ -49,10 +52,17 @@ pub fn with_walls(box: Container, grains: [Sphere], slack: F64) -> List<WallCont
     for wall in walls {
       gap = box.distance_to(wall, center) - radius
       if gap <= radius * slack {
-        contacts.push(WallContact { grain, wall, direction: box.direction_to(wall, center), gap })
+        direction = box.direction_to(wall, center)
+        is_all_round = wall is :outer and widest_gap(box, center, radius) <= radius * slack
+        contacts.push(WallContact { grain, wall, direction, gap, is_all_round })
       }
     }
   }
 
   contacts
+}
+
+// Returns the gap between a grain and the far side of the outer wall.
+fn widest_gap(box: Container, center: Point, radius: F64) -> F64 {
+  container.outer_radius(box) + container.from_axis(box, center).length() - radius
 }

@@ -29,3 +29,19 @@ test "with no slack, an exact touch is still a contact" {
   expect with_walls(box, disks, 0.0)
     == [WallContact { grain: 0, wall, direction: vec3(-1.0, 0.0, 0.0), gap: 0.0 }]
 }
+
+test "a disk that spans a ring touches the outer wall and the core" {
+  contacts = with_walls(Container.dish(10.0, core: 6.0), [disk(5.0, 1.0, 1.0)], 0.0)
+  expect contacts == [
+    WallContact { grain: 0, wall: :outer, direction: vec3(0.0, -1.0, 0.0), gap: 0.0 },
+    WallContact { grain: 0, wall: :core, direction: vec3(0.0, 1.0, 0.0), gap: 0.0 },
+  ]
+}
+
+// The gaps are 0.5 on the near side and 1.5 on the far side.
+test "a contact is all round only if the far side of the wall is near too" {
+  (slack, is_all_round) = each((0.125, false), (0.374, false), (0.375, true))
+  direction = vec3(0.0, 1.0, 0.0)
+  expect with_walls(Container.dish(10.0), [disk(5.0, 5.5, 4.0)], slack)
+    == [WallContact { grain: 0, wall: :outer, direction, gap: 0.5, is_all_round }]
+}

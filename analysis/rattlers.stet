@@ -3,6 +3,8 @@
 // A grain is held if every way that it could move presses into a contact, even one with a loose
 // grain. Taking loose grains away and looking again isn't safe: a jam has no contacts to spare, so
 // one faint contact that's just too wide to be listed can unravel all of it.
+//
+// A curved wall holds a grain as a flat one would, unless it's near the grain all the way round.
 
 import vectors { vec3 }
 import ../geometry/container { Container, Point }
@@ -13,6 +15,9 @@ const sliding_slope = 1e-6
 
 // Directions whose cross product is shorter than this lie along one line.
 const parallel_sine = 1e-9
+
+// A wall that's near all the way round leaves only the moves that this square tube does.
+const tube = [vec3(1.0, 0.0, 0.0), vec3(-1.0, 0.0, 0.0), vec3(0.0, 1.0, 0.0), vec3(0.0, -1.0, 0.0)]
 
 // Returns the positions of the loose grains, in order.
 pub fn find(
@@ -29,7 +34,9 @@ pub fn find(
     directions[second].push(direction.scale(-1.0))
   }
 
-  for contact in wall_contacts { directions[contact.grain].push(contact.direction) }
+  for WallContact { grain, direction, is_all_round, .. } in wall_contacts {
+    if is_all_round { directions[grain].extend(tube) } else { directions[grain].push(direction) }
+  }
 
   var loose = List<Int>()
   for grain in 0..grain_count {

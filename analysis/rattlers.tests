@@ -109,3 +109,25 @@ test "the last disk in an open channel is loose, and still holds the others in" 
   expect find(flat, 3, row, walls) == []
   expect find(flat, 4, row, walls) == [3]
 }
+
+test "a wall that's near all the way round leaves a grain only the axis to move along" {
+  sleeve = WallContact {
+    grain: 0,
+    wall: :outer,
+    direction: at_angle(1.0),
+    gap: 0.0,
+    is_all_round: true,
+  }
+
+  dish = Container.dish(1.0)
+  expect find(dish, 1, [], [sleeve]) == []
+  expect find(dish, 1, [], [WallContact { ..sleeve, is_all_round: false }]) == [0]
+
+  // Another ball is above this one, and well off to one side.
+  pipe = Container.cylinder(1.0, 9.0, :solid)
+  lid = Contact { first: 0, second: 1, direction: vec3(0.8, 0.0, 0.6), gap: 0.0 }
+  floor = touching(0, :flat(2, :low))
+  expect find(pipe, 2, [lid], [sleeve, floor]) == [1]
+  expect find(pipe, 2, [lid], [sleeve]) == [0, 1]
+  expect find(pipe, 2, [], [sleeve, floor]) == [0, 1]
+}
