@@ -349,8 +349,8 @@ test "a lone grain is held only by solid walls on every side" {
   expect packed([1.0], Container.rectangle(1.0, 1.0, :wraparound)).rattlers == [0]
 }
 
-test "no sizes give an empty box" {
-  packing = packed([], square)
+test "no sizes give an empty container" {
+  packing = packed([], each(square, Container.dish(10.0)))
   expect packing.grains.is_empty()
     and packing.density == 0.0
     and packing.outcome == :stopped_gaining
@@ -595,6 +595,32 @@ test "two equal disks jam in a dish, and are loose since only its curve holds th
   packing = jammed_equal(2, Container.dish(10.0), each(0..3), 2.5, 0.5)
   expect packing.contacts.size == 1 and packing.wall_contacts.size == 2
   expect packing.rattlers == [0, 1]
+}
+
+test "three disks in a dish hold each other against its wall" {
+  packing = jammed_equal(3, Container.dish(10.0), each(0..3), 2.320508, 0.646171)
+  expect packing.contacts.size == 3 and grains_touching(packing, :outer) == [0, 1, 2]
+  expect packing.rattlers == []
+  for WallContact { grain, direction, .. } in packing.wall_contacts {
+    expect (direction - (packing.grains[grain].center - middle).normalize_or_zero()).length() < 1e-5
+  }
+}
+
+test "twelve disks span a ring, and are free to go round it" {
+  packing = jammed_equal(12, Container.dish(10.0, core: 6.0), each(0..3), 1.0, 0.75)
+  all = List.filled_by(12, at => at)
+  expect grains_touching(packing, :outer) == all and grains_touching(packing, :core) == all
+  expect packing.rattlers == all
+  for WallContact { grain, wall, direction, .. } in packing.wall_contacts {
+    inward = (middle - packing.grains[grain].center).normalize_or_zero()
+    if wall is :core { expect (direction - inward).length() < 1e-5 }
+  }
+}
+
+test "thirteen disks in that ring jam against its outer wall" {
+  packing = jammed_equal(13, Container.dish(10.0, core: 6.0), each(0..3), 0.965515, 0.757429)
+  expect packing.contacts.size == 13 and grains_touching(packing, :outer).size == 13
+  expect grains_touching(packing, :core) == [] and packing.rattlers == []
 }
 
 test "five balls as wide as a cylinder are free to slide along it" {

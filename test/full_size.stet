@@ -11,6 +11,9 @@ fn main() {
   graded_aggregate_reaches_its_target()
   slow_growth_lets_equal_disks_crystallize()
   slow_growth_leaves_sand_evenly_spread()
+  concrete_fills_a_test_cylinder()
+  equal_balls_jam_in_an_endless_column()
+  a_thin_gas_stays_even_in_a_dish()
 }
 
 fn equal_balls_reach_random_close_packing() {
@@ -79,6 +82,47 @@ fn slow_growth_leaves_sand_evenly_spread() {
   )
 }
 
+fn concrete_fills_a_test_cylinder() {
+  sizes = List.filled(4_000, 4.0) + List.filled(500, 8.0) + List.filled(100, 16.0)
+  options = Options { target_density: 0.55 }
+  for (core, radius) in [(none, 9.714128), (some(20.0), 9.582840)] {
+    box = Container.cylinder(100.0, 200.0, :solid, core)
+    packing = timed_pack("concrete", sizes, box, options)
+    check(packing.outcome is :reached_target, "the target")
+    check(packing.largest_radius.is_near(radius, 1e-5), "a largest radius of {radius}")
+    check(packing.tolerance.is_near(2e-10, 1e-25), "a tolerance of 2e-10")
+
+    short =
+      timed_pack("concrete, cut short", sizes, box, Options { ..options, collision_budget: 1_000 })
+    check(short.outcome is :out_of_budget and short.collisions == 1_000, "the whole budget spent")
+  }
+}
+
+fn equal_balls_jam_in_an_endless_column() {
+  box = Container.cylinder(10.0, 10.0, :wraparound)
+  packing = timed_pack("a column", List.filled(1_000, 1.0), box, Options {})
+  check(packing.outcome is :stopped_gaining and 0.58 < packing.density < 0.65, "about 60% full")
+  check(packing.rattlers.size < 200, "under a fifth loose")
+  check(not packing.wall_contacts.is_empty(), "balls that rest on the wall")
+  check(packing.wall_contacts.all(contact => contact.wall is :outer), "no wall but the outer one")
+
+  heights = packing.grains.map(grain => grain.center.z)
+  check(
+    packing.contacts.any(contact => (heights[contact.first] - heights[contact.second]).abs() > 5.0),
+    "contacts across the ends",
+  )
+}
+
+fn a_thin_gas_stays_even_in_a_dish() {
+  options = Options { target_density: 0.05 }
+  packing = timed_pack("a thin gas", List.filled(10_000, 1.0), Container.dish(10.0), options)
+  check(packing.outcome is :reached_target, "the target")
+  check(packing.largest_radius.is_near(0.011180, 1e-5), "a radius of 0.011180")
+
+  count = packing.grains.count(grain => (grain.center.x - 5.0).hypot(grain.center.y - 5.0) < 2.5)
+  check(2_300 <= count <= 2_700, "a quarter of the disks in a quarter of the dish")
+}
+
 fn timed_pack(name: Str, sizes: [F64], box: Container, options: Options) -> Packing {
   var rng = random.new(1)
   start = Clock.monotonic()
@@ -86,7 +130,24 @@ fn timed_pack(name: Str, sizes: [F64], box: Container, options: Options) -> Pack
   Console.print("{name}: density {packing.density.to_fixed(4)} in {Clock.monotonic() - start}")
   check(packing.grains.size == sizes.size, "every grain")
   check_every_pair(packing, box, options.contact_gap)
+  if box.shape is :round(core) { check_round_walls(packing, box, core) }
   packing
+}
+
+fn check_round_walls(packing: Packing, box: Container, core: F64?) {
+  middle = box.x.length / 2.0
+  for grain in packing.grains {
+    (center, margin) = (grain.center, grain.radius - packing.tolerance)
+    off_axis = (center.x - middle).hypot(center.y - middle)
+    check(off_axis + margin <= middle, "nothing through the outer wall")
+    if core is some(width) {
+      check(off_axis - margin >= width / 2.0, "nothing in the core")
+    }
+
+    if box.z is some(side) and side.walls is :solid {
+      check(margin <= center.z <= side.length - margin, "nothing through an end")
+    }
+  }
 }
 
 // Tries every pair, each by its nearest image, for an overlap or a near contact.
