@@ -128,13 +128,18 @@ pub fn Container.solid_walls(self) -> List<Wall> {
   var walls = List<Wall>()
   if @shape is :round(_) { walls.push(:outer) }
   if @core() is not none { walls.push(:core) }
-  for axis in 0..@dimensions() {
-    if @side(axis).walls is :solid and (@shape is :box or axis == 2) {
+  for axis in 0..3 {
+    if @has_flat_walls(axis) {
       walls.extend([Wall.flat(axis, :low), Wall.flat(axis, :high)])
     }
   }
 
   walls
+}
+
+// Says whether solid flat walls end the container along an axis.
+pub fn Container.has_flat_walls(self, axis: Axis) -> Bool {
+  axis < @dimensions() and @side(axis).walls is :solid and (@shape is :box or axis == 2)
 }
 
 // Returns the unit vector that points from a place in the container straight at a wall.

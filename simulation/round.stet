@@ -58,7 +58,7 @@ pub fn play(box: Container, edit bodies: [Body], plan: Plan) -> Report {
 type Round {
   box: Container,
   lengths: Point,
-  walls: List<Wall>,
+  has_flat_walls: [Bool; 3],
   longest_flight: F64,
   plan: Plan,
   neighbors: Neighbors,
@@ -89,7 +89,7 @@ fn Round.new(box: Container, bodies: [Body], plan: Plan) -> Round {
   Round {
     box,
     lengths: box.lengths(),
-    walls: box.solid_walls(),
+    has_flat_walls: [box.has_flat_walls(0), box.has_flat_walls(1), box.has_flat_walls(2)],
     longest_flight: longest_flight_in_boxes * container.longest_side(box),
     plan,
     neighbors: Neighbors(box, bounds),
@@ -143,10 +143,10 @@ fn Round.collide(edit self, grain: Int, neighbor: Neighbor, now: F64) {
 
 fn Round.hit_wall(edit self, grain: Int, wall: Wall, now: F64) {
   mover = @movers[grain]
-  direction = @box.direction_to(wall, mover.center_at(now))
-  var speed = @speed_toward(mover, direction)
+  (direction, growth) = (@box.direction_to(wall, mover.center_at(now)), mover.size * @plan.rate)
+  var speed = mover.velocity.dot(direction) + growth
   if wall is :outer | :core {
-    speed = motion.rebound_from_curve(speed, mover.velocity.length(), mover.size * @plan.rate)
+    speed = motion.rebound_from_curve(speed, mover.velocity.length(), growth)
   }
 
   @movers[grain].bounce(direction.scale(-2.0 * speed), now)
@@ -159,11 +159,9 @@ fn Round.predict(edit self, grain: Int, now: F64) {
   center = mover.center_at(now)
   var (wait, event) = @first_meeting(grain, now)
   if @neighbors.include_a_wall(grain) {
-    radius = mover.size * @scale_at(now)
-    for wall in @walls {
-      time = @time_to_wall(wall, mover, center, radius)
+    @each_wall(mover, now, (wall, time) => {
       if time < wait { (wait, event) = (time, :wall(wall)) }
-    }
+    })
   }
 
   var due = now + wait
@@ -237,32 +235,29 @@ inline fn Round.approach(self, mover: Mover, other: Mover, now: F64) -> Approach
   }
 }
 
-// Returns how long it is until a grain with this center and radius hits a wall, or infinity.
-inline fn Round.time_to_wall(self, wall: Wall, mover: Mover, center: Point, radius: F64) -> F64 {
-  if wall is :flat(_, _) {
-    closing_speed = @speed_toward(mover, @box.direction_to(wall, center))
-    return motion.time_to_wall(@box.distance_to(wall, center) - radius, closing_speed)
+// Visits each solid wall, with how long it is until the grain hits it, or infinity.
+inline fn Round.each_wall(self, mover: Mover, now: F64, visit: fn(Wall, F64)) {
+  center = mover.center_at(now)
+  (radius, growth) = (mover.size * @scale_at(now), mover.size * @plan.rate)
+  for axis in 0..3 {
+    if not @has_flat_walls[axis] { continue }
+    (place, speed) = (center.component(axis), mover.velocity.component(axis))
+    room = @lengths.component(axis) - place
+    visit(:flat(axis, :low), motion.time_to_wall(place - radius, growth - speed))
+    visit(:flat(axis, :high), motion.time_to_wall(room - radius, growth + speed))
   }
 
-  // Seen from along the axis, the core is just a disk that keeps still.
+  :round(core) = @box.shape else return
   separation = container.from_axis(@box, center)
   velocity = vec3(mover.velocity.x, mover.velocity.y, 0.0)
-  growth = mover.size * @plan.rate
-  if wall is :core {
-    Approach {
-      separation,
-      velocity,
-      reach: container.core_radius(@box) + radius,
-      growth,
-    }.time_to_touch()
-  } else {
-    motion.time_to_outer_wall(separation, velocity, container.outer_radius(@box) - radius, growth)
-  }
-}
+  room = container.outer_radius(@box) - radius
+  visit(:outer, motion.time_to_outer_wall(separation, velocity, room, growth))
 
-// Returns how fast the grain's surface closes in on a wall that's in this direction.
-fn Round.speed_toward(self, mover: Mover, direction: Point) -> F64 {
-  mover.velocity.dot(direction) + mover.size * @plan.rate
+  // Seen from along the axis, the core is just a disk that keeps still.
+  if core is not none {
+    reach = container.core_radius(@box) + radius
+    visit(:core, Approach { separation, velocity, reach, growth }.time_to_touch())
+  }
 }
 
 inline fn Round.scale_at(self, time: F64) -> F64 { @plan.scale + @plan.rate * time }
