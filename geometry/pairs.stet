@@ -1,7 +1,7 @@
 // Finds the spheres that overlap, in time proportional to their number, whatever their sizes.
 
 import vectors { Axis, vec3 }
-import ./container { Container, Point }
+import ./container { Container, Point, Side }
 
 pub data Sphere { center: Point, radius: F64 }
 
@@ -38,7 +38,11 @@ type Grid { lengths: Point, rulers: [Ruler; 3], starts: List<Int>, members: List
 type Member { sphere: Sphere, index: u32 }
 
 // How one axis is cut into cells.
-type Ruler { cells: Int = 1, cells_per_length: F64 = 0.0, wraps: Bool = false }
+type Ruler { cells: Int = 1, cells_per_length: F64 = 0.0, ending: Ending = :stops }
+
+// What comes after a ruler's last cell. One that wraps starts again in the next image of the box.
+// One that folds starts again in the same image, so that places far apart share each cell.
+type Ending = stops | wraps | folds
 
 // Neighboring cells along one axis, all in the same image of the box.
 type Span { low: Int, high: Int, image: i8 }
@@ -69,43 +73,59 @@ fn Grid.new(box: Container, spheres: [Sphere]) -> Grid {
 fn rulers_for(box: Container, sphere_count: Int) -> [Ruler; 3] {
   axes = List.filled_by(box.dimensions(), axis => Axis(axis))
   var rulers = [Ruler {}; 3], volume_left = box.volume(), cells_left = F64(sphere_count)
-  for done, axis in axes.sorted_by(axis => box.side(axis).length) {
-    side = box.side(axis)
+  for done, axis in axes.sorted_by(axis => extent_of(box, axis).0) {
+    (length, ending) = extent_of(box, axis)
     edge = (volume_left / cells_left).pow(1.0 / F64(axes.size - done))
-    cells = (side.length / edge).floor().to_int_clamped(1, max(sphere_count, 1))
-    rulers[axis] = Ruler {
-      cells,
-      cells_per_length: F64(cells) / side.length,
-      wraps: side.walls is :wraparound,
-    }
-
-    volume_left /= side.length
+    cells = (length / edge).floor().to_int_clamped(1, max(sphere_count, 1))
+    rulers[axis] = Ruler { cells, cells_per_length: F64(cells) / length, ending }
+    volume_left /= length
     cells_left /= F64(cells)
   }
 
   rulers
 }
 
-// A position on a wall, or beyond it, belongs to the cell at that wall.
+// Returns the length and the ending of an axis's ruler. A thin ring would leave nearly all of its
+// square's cells empty, so a round shape is folded into a square with just its own area.
+fn extent_of(box: Container, axis: Axis) -> (F64, Ending) {
+  Side { length, walls } = box.side(axis)
+  if box.shape is :round(_) and axis < 2 {
+    return (length * container.open_share(box).sqrt(), :folds)
+  }
+
+  (length, if walls is :solid { :stops } else { :wraps })
+}
+
+// A position on a flat wall, or beyond it, belongs to the cell at that wall.
 fn Ruler.cell_of(self, position: F64) -> Int {
+  if @ending is :folds { return @unwrapped_cell_of(position).floor_mod(@cells) }
   (position * @cells_per_length).to_int_clamped(0, @cells - 1)
 }
 
 // Visits the cells within reach of a position.
 inline fn Ruler.each_span(self, position: F64, reach: F64, visit: fn(Span)) {
-  var low = @cell_of(position - reach), high = @cell_of(position + reach), image: i8 = 0
-  if @wraps {
-    low = @unwrapped_cell_of(position - reach)
-    high = @unwrapped_cell_of(position + reach)
-  }
-
+  var (low, high) = @cells_between(position - reach, position + reach)
+  var image: i8 = 0
   while low < 0 {
     (low, high, image) = (low + @cells, high + @cells, image - 1)
   }
 
   while high >= 0 {
     visit(Span { low: max(low, 0), high: min(high, @cells - 1), image })
-    (low, high, image) = (low - @cells, high - @cells, image + 1)
+    (low, high) = (low - @cells, high - @cells)
+    if @ending is :wraps { image += 1 }
+  }
+}
+
+// Returns the first and the last cell, which may be beyond the ruler's ends unless it stops there.
+inline fn Ruler.cells_between(self, from: F64, to: F64) -> (Int, Int) {
+  match @ending {
+    :stops => (@cell_of(from), @cell_of(to))
+    :wraps => (@unwrapped_cell_of(from), @unwrapped_cell_of(to))
+    :folds => {
+      first = @cell_of(from)
+      (first, first + min(@unwrapped_cell_of(to) - @unwrapped_cell_of(from), @cells - 1))
+    }
   }
 }
 
@@ -114,7 +134,7 @@ fn Ruler.unwrapped_cell_of(self, position: F64) -> Int {
 }
 
 // Each pair is found from its larger sphere, so a small one never has to search far.
-fn Grid.add_pairs_of(self, at: Int, edit pairs: List<Pair>) {
+inline fn Grid.add_pairs_of(self, at: Int, edit pairs: List<Pair>) {
   Member { sphere: Sphere { center, radius }, index: first } = @members[at]
   [x, y, z] = @rulers
   z.each_span(center.z, 2.0 * radius, layers => {

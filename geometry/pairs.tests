@@ -33,14 +33,12 @@ fn grid_overlaps(box: Container, spheres: [Sphere]) -> List<(Int, Int, F64, F64,
 
 test "the grid finds the same pairs as trying them all" (seed: u32) {
   var rng = random.new(seed)
-  box = samples.random_box(edit rng)
+  box = samples.random_container(each(samples.Kind.all), edit rng)
   count = rng.below(40)
   sizes = samples.random_sizes(edit rng, count)
   scale = rng.float() * container.shortest_side(box) / (sizes.max() else 1.0)
-  spheres = sizes.map(size => Sphere {
-    center: container.point_by(box, axis => rng.float() * box.side(axis).length),
-    radius: size * scale,
-  })
+  spheres =
+    sizes.map(size => Sphere { center: samples.random_place(box, edit rng), radius: size * scale })
 
   expect grid_overlaps(box, spheres).sorted() == plain_overlaps(box, spheres).sorted()
 }
@@ -48,14 +46,12 @@ test "the grid finds the same pairs as trying them all" (seed: u32) {
 // Each sphere has several neighbors, so a slip that needs a large grid loses some pair.
 test "a large grid finds the same pairs as trying them all" {
   var rng = random.new(1)
-  box = Container {
-    ..Container.rectangle(9.0, 4.0, :solid),
-    z: each(none, container.Side { length: 2.0, walls: :wraparound }),
-  }
+  floor = each(Container.rectangle(9.0, 4.0, :solid), Container.dish(20.0, core: 19.0))
+  box = Container { ..floor, z: each(none, container.Side { length: 2.0, walls: :wraparound }) }
 
   widest = if box.z is none { 0.3 } else { 0.6 }
   spheres = List.filled_by(1_500, _ => Sphere {
-    center: container.point_by(box, axis => rng.float() * box.side(axis).length),
+    center: samples.random_place(box, edit rng),
     radius: widest * rng.float(),
   })
 
@@ -77,4 +73,16 @@ test "a thin box has no more cells than spheres" {
   rulers = rulers_for(Container.cuboid(1e6, 1.0, 1e3, :solid), 4_000)
   expect rulers[1].cells == 1
   expect 1_000 <= rulers[0].cells * rulers[2].cells <= 4_000
+}
+
+test "a thin ring has no more cells than spheres, and no cell is crowded" {
+  ring = Container.dish(2.0, core: each(1.9, 1.999, 1.999999))
+  spheres = List.filled_by(4_000, at => {
+    angle = F64(at)
+    Sphere { center: vec3(1.0 + angle.cos(), 1.0 + angle.sin(), 0.0), radius: 0.0 }
+  })
+
+  starts = Grid(ring, spheres).starts
+  expect 1_000 <= starts.size <= 4_001
+  for cell in 1..starts.size { expect starts[cell] - starts[cell - 1] <= 20 }
 }
