@@ -1,6 +1,6 @@
 # grains
 
-Packs disks or balls of given relative sizes into a box, more densely than random dropping can. The grains start as points and bounce while they swell, by the Lubachevsky-Stillinger method. You get their positions, the fraction of space filled, their near contacts and the grains still free to rattle.
+Packs disks or balls of given relative sizes into a box, a dish or a cylinder, more densely than random dropping can. The grains start as points and bounce while they swell, by the Lubachevsky-Stillinger method. You get their positions, the fraction of space filled, their near contacts and the grains still free to rattle.
 
 Add it to a Stet program with `stet add DIR local/grains`, where DIR is this folder.
 
@@ -28,9 +28,34 @@ fn main() {
 
 demo/main.stet draws a jammed tray of pebbles. Build it with `stet build demo/main.stet -o tmp/demo`, and run `tmp/demo > tmp/pebbles.svg`. Use a built program for real work, since an unoptimized one is many times slower.
 
+## Filling a cylinder
+This packs stones of three sizes into a test cylinder, around a bar, and counts those that rest on each.
+
+```stet
+import local/grains { Container, Options }
+import random
+
+fn main() {
+  sizes = List.filled(4_000, 4.0) + List.filled(500, 8.0) + List.filled(100, 16.0)
+  mold = Container.cylinder(diameter: 100.0, height: 200.0, ends: :solid, core: 20.0)
+  var rng = random.new(1)
+  packing = grains.pack(sizes, mold, edit rng, Options { target_density: 0.55, contact_gap: 0.01 })
+
+  on_wall = packing.wall_contacts.count(contact => contact.wall is :outer)
+  on_bar = packing.wall_contacts.count(contact => contact.wall is :core)
+  Console.print("{on_wall} stones on the wall, and {on_bar} on the bar")
+}
+```
+
+- `Container.cylinder` holds balls, and stands along z from 0. Its ends are `:solid` or `:wraparound`. `Container.dish(diameter)` holds disks.
+- Either may have a `core`, which is the diameter of a rod down the axis. The outer wall and the core are solid, and the axis is at x = y = half the outer diameter.
+- Every option and outcome means what it does in a box. The density and the target are fractions of the open space, which leaves out the core. The longest side is the greater of the diameter and the height. The largest grain spans the container, and stops the growth, when it's as wide as the diameter, the ring's width or the height.
+
+**A grain that only the curve itself holds is called loose,** such as either of two equal disks jammed in a dish. That's because a curved wall is taken to hold a grain as a flat wall touching it at that spot would. The exception is a grain that's near the outer wall all the way round. It has one contact with that wall, marked `is_all_round`, and can move only along the axis.
+
 ## What you give
-- **Sizes.** Only their ratios matter. The package finds how large the grains can be in your box.
-- **A box,** with a corner at the origin. `Container.rectangle` holds disks and `Container.cuboid` holds balls, with `:solid` or `:wraparound` walls. Each axis can have its own, as in `Container { ..box, z: grains.Side { length: 2.0, walls: :solid } }`.
+- **Sizes.** Only their ratios matter. The package finds how large the grains can be in your container.
+- **A container,** which is a round one as above, or a box with a corner at the origin. `Container.rectangle` holds disks and `Container.cuboid` holds balls, with `:solid` or `:wraparound` walls. Each axis can have its own, as in `Container { ..box, z: grains.Side { length: 2.0, walls: :solid } }`.
 - **Random numbers.** The same seed and request give the same packing.
 - **Options,** if you like:
 
@@ -38,48 +63,53 @@ demo/main.stet draws a jammed tray of pebbles. Build it with `stet build demo/ma
 |-|-|-|
 | `growth_speed` | 0.01 | How fast an average grain widens, as a share of the speed at which grains move. Slower is denser, and lets equal grains crystallize. |
 | `settling_speed` | 0.001 | Growth slows to this near a jam, so that the contacts become firm. Raise it if you only need positions, and don't mind a rare run that stops short of a jam. |
-| `target_density` | none | Stop when the grains fill this fraction of the box. With none, go on until they jam. |
+| `target_density` | none | Stop when the grains fill this fraction of the open space. With none, go on until they jam. |
 | `collision_budget` | no limit | The most collisions to work out, counting those with walls. |
 | `jam_gap` | 1e-8 | The grains have jammed when they move less than this share of a diameter between collisions. |
 | `contact_gap` | 1e-4 | A near contact would touch if every radius were larger by this share. Keep it well above `jam_gap`. |
 
 **With a wide mix of sizes, lower `growth_speed`.** A grain that's 100 times as wide as the average one, by volume, widens 100 times as fast. Keep the largest grain's speed to about 0.1 for an even mix. Above 1, it heaps the fine grains up around itself, and the run can take far longer than a slower one.
 
-`pack` fails with a `Problem` that names any number that's out of range. Floats set two limits: sides and speeds are from 1e-50 to 1e50, and every grain has to be able to grow to a billionth of the box's longest side.
+`pack` fails with a `Problem` that names any number that's out of range. Floats set two limits: sides, diameters, heights and speeds are from 1e-50 to 1e50, and every grain has to be able to grow to a billionth of the longest side. A core also has to be narrower than its container, or it's a `:bad_core`.
 
 ## What you get
 | Field | Meaning |
 |-|-|
 | `grains` | A `center` and a `radius` for each size, in your order. `largest_radius` is the greatest of those radii. |
-| `density` | The fraction of the box that's filled. |
+| `density` | The fraction of the open space that's filled. |
 | `outcome` | `:reached_target`, `:stopped_gaining` or `:out_of_budget`. The packing is valid in all three. `collisions` says how many it took. |
-| `tolerance` | No grain overlaps another, or a solid wall, by more than this length. It's a trillionth of the box's longest side. |
-| `contacts`, `wall_contacts` | Each near contact, with its gap and which way it lies. |
+| `tolerance` | No grain overlaps another, a solid wall or a core by more than this length. It's a trillionth of the longest side. |
+| `contacts` | Each near contact between grains, with its gap and which way it lies. |
+| `wall_contacts` | Each near contact with a wall, in order of their grains, with its `gap` and the unit `direction` from the grain's center toward the wall. Its `wall` is `:outer`, `:core` or `:flat(axis, end)`, so a cylinder's ends are `:flat(2, :low)` and `:flat(2, :high)`. |
 | `rattlers` | The indexes of the grains that could move, while the others keep still, without pressing into a near contact. Short of a jam, that's usually all of them, but a large grain can be hemmed in by fine ones that are loose themselves. |
 
-On one core of a server, 1,000 equal balls reach a density of 0.6 in a second, and jam at about 0.64 in 10 seconds. 5,000 jam in a minute. At a growth speed of 0.1, 100,000 balls reach 0.55 in 25 seconds, and a million disks reach 0.7 in two minutes and 320 MB.
+On one core of a server, 1,000 equal balls reach a density of 0.6 in a second, and jam at about 0.64 in 10 seconds. 5,000 jam in a minute. At a growth speed of 0.1, 100,000 balls reach 0.55 in 25 seconds, and a million disks reach 0.7 in two minutes and 320 MB. A round container takes about as long as a solid box of the same volume, even if it's a thin ring.
 
 ## What's proved, checked and tested
-**Proved,** of every packing that's returned:
+**Proved,** of every packing that's returned, in a box or a round container:
 - It has one grain for each size, in order, and each radius is `size / largest size * largest_radius`.
-- Its `density` is the returned grains' area or volume over the box's, as floats work that out.
+- Its `density` is the returned grains' area or volume over that of the open space, as floats work that out.
 - It says `:reached_target` exactly when that density is at least the target.
-- Its count of collisions is within the budget, and equals the budget if it says `:out_of_budget`. A run that used its whole budget never says `:stopped_gaining`, unless it has no grains or the largest spans the box. That the count is right is only tested. A jam is judged by how little the grains move, so a run can occasionally stop gaining just before it would have slipped free.
+- Its count of collisions is within the budget, and equals the budget if it says `:out_of_budget`. A run that used its whole budget never says `:stopped_gaining`, unless it has no grains or the largest spans the container. That the count is right is only tested. A jam is judged by how little the grains move, so a run can occasionally stop gaining just before it would have slipped free.
 - The simulation is given your speeds, target, budget and `jam_gap` unchanged. It plans growth at your speeds, except in the thin gas at the start, where it hurries no grain past a speed of 0.1. Where that gas ends, when growth slows to settle, and what the speeds do to the grains are only tested.
 - The contacts are looked for among the returned grains, at your `contact_gap`, and the rattlers are judged by the returned contacts. That the right ones are found is only tested.
 
-It's also proved that a number that's out of range is refused, and that any other request is refused only as `:grain_too_fine`. Which grains are too fine is only tested. The compiler checks that `pack` reads no clock or anything else but its arguments.
+It's also proved that a number that's out of range is refused, as is a core that isn't narrower than its container, or a round container that was edited to be oval or to wrap sideways. Any other request is refused only as `:grain_too_fine`. Which grains are too fine, and that a problem names the right thing, are only tested. The compiler checks that `pack` reads no clock or anything else but its arguments.
 
 **Checked on every call.** If one of these were false, `pack` would panic and not return the packing:
 - Every radius is above 0.
 - No grain overlaps another or a solid wall by more than the tolerance, which is a trillionth of the longest side. That includes overlaps across wrapped edges, and of a grain with itself.
-- Along a wraparound axis, every center is in the box.
+- No grain pokes through a round container's outer wall, or into its core, by more than that tolerance.
+- Along a wraparound axis, every center is in the container.
 
-The check for overlaps has a search of its own, which is proved to miss no pair, in the box or in any copy of it that adjoins it. Its distances are floats, whose rounding is about a thousandth of the tolerance at most. That the simulation always passes these checks is only tested.
+The check for overlaps has a search of its own, which is proved to miss no pair, in the box or in any copy of it that adjoins it. It's also proved to miss no grain that pokes through a wall, curved or flat. Its distances are floats, whose rounding is about a thousandth of the tolerance at most. That the simulation always passes these checks is only tested.
 
 **Only tested:**
-- The density, the contacts, the rattlers and the absence of overlap are compared with brute force, on random boxes, sizes and options. So are the contacts between 10,000 grains. A grain that could escape by pressing into a contact by under a millionth of its move may be called either loose or held.
-- The collisions are compared with a plain simulation, and the test for a loose grain with other geometric rules.
+- The density, the contacts, the rattlers and the absence of overlap are compared with brute force, on random boxes, dishes and cylinders, with and without cores, and random sizes and options. So are the contacts between 10,000 grains. A grain that could escape by pressing into a contact by under a millionth of its move may be called either loose or held.
+- The collisions, including those with curved walls, are compared with a plain simulation, and the test for a loose grain with other geometric rules.
 - Grains widen at `growth_speed`, as timed by kinetic theory, and slow growth makes crystals and leaves sand evenly spread around a stone. A jam's cost follows `settling_speed`, and the gaps that it leaves follow `jam_gap`.
 - Jams have the known densities and the number of contacts that a rigid frame needs.
+- Grains start evenly through the open space. A few equal grains in a dish, a ring or a tube jam at the radii, contacts and rattlers that geometry gives.
 - A target that's within reach is reached, runs end, and a seed repeats its packing.
+
+The running times above were measured by hand.
