@@ -13,6 +13,8 @@ Each rule, here and below, holds in a dish or a cylinder as it does in a box.
 5. Every near contact is listed once, and nothing else is.
 6. A grain is called loose exactly when its near contacts leave it a way to move. A curved wall holds it as a flat one touching it at that spot would, unless it's near the outer wall all the way round, and then it can move only along the axis.
 7. The same request with the same random numbers gives the same packing.
+8. With a grid step, every center is on the grid, whatever the outcome. The rules above hold of the grains as they're returned, on the grid.
+9. A request with no grid step gives the packing that it always has for the same seed.
 
 ## Other rules
 - The growth speed is that of a grain of average volume, even if a few coarse grains then widen faster than the fine ones move.
@@ -32,3 +34,7 @@ Each rule, here and below, holds in a dish or a cylinder as it does in a box.
 - A grain that can slide along its contacts is loose.
 - A grain is near the outer wall all the way round when even the furthest part of that wall is within its contact gap. Its one contact gives the least gap.
 - A round container that's edited so that its x and y sides differ, or wrap around, is refused.
+- With a grid step, the grains swell just as they would with none. Each center then goes to the nearest grid point, and all the radii shrink by one factor, just enough to fit there. They're never made larger.
+- If that would miss a target that the grains had reached, they swell on until they fit the grid at the target's size, or jam, or the budget is spent. Those collisions are charged. A thin gas keeps its brisk speed meanwhile.
+- A grid step is too coarse if it's over a fiftieth of the diameter that the smallest grain gets with no step. With no sizes, no step is too coarse.
+- Along a wraparound axis, a multiple of the step that's short of the side only by rounding counts as the side, and becomes 0.
