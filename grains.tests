@@ -524,6 +524,20 @@ test "a seed gives the packing that it always has in a box" {
   expect packing.collisions == collisions and packing.grains[4].center.x == x
 }
 
+test "a seed gives the packing that it always has in a round container, or at a target" {
+  (box, target_density, collisions, x) = each<(Container, F64?, Int, F64)>(
+    (Container.dish(3.0, core: 0.5), none, 3_375, 2.5725179567997665),
+    (Container.cylinder(3.0, 2.0, :wraparound), none, 8_349, 2.2075969641117905),
+    (Container.dish(3.0, core: 0.5), 0.3, 62, 2.329402086320287),
+    (Container.cylinder(3.0, 2.0, :wraparound), 0.3, 121, 1.0598312550372366),
+    (Container.rectangle(3.0, 2.0, :solid), 0.3, 55, 2.249488317394848),
+  )
+
+  options = Options { growth_speed: 0.1, settling_speed: 0.01, target_density }
+  packing = packed([3.0, 2.0, 2.0, 1.0, 1.0], box, options)
+  expect packing.collisions == collisions and packing.grains[4].center.x == x
+}
+
 test "a core that's out of range, or isn't narrower than its container, is refused" {
   core = each(10.0, 12.0, 0.0, -1.0, 9e-51, F64.nan(), F64.infinity())
   sizes = List.filled(each(0, 1), 1.0)
