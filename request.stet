@@ -7,12 +7,8 @@ import ./simulation/swelling
 const least_measure = 1e-50
 const greatest_measure = 1e50
 
-// Grains may overlap by this share of the box's longest side, which is the room that rounding
-// needs.
-pub const tolerance_in_boxes = 1e-12
-
 // A grain has to be able to grow much wider than the tolerance, or that would promise nothing.
-const finest_grain_in_boxes = 1_000.0 * tolerance_in_boxes
+const finest_grain_in_boxes = 1_000.0 * container.tolerance_in_boxes
 
 pub data Options {
   // How fast a grain of average volume widens, as a share of the speed at which grains move. Slower

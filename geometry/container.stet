@@ -4,6 +4,10 @@
 import math { pi }
 import vectors { Axis, Vec3, vec3 }
 
+// Grains may overlap by this share of the box's longest side, which is the room that rounding
+// needs.
+pub const tolerance_in_boxes = 1e-12
+
 // A place or a direction. For disks, z is 0.
 pub type Point = Vec3<F64>
 

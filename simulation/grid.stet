@@ -1,0 +1,54 @@
+// Moves grains to a grid, whose points are whole multiples of a step from the origin, and finds how
+// large they can be there.
+
+import ../geometry/container { Container, Side }
+import ../geometry/pairs { Pair, Sphere }
+import ./round { Body }
+
+// A multiple that should equal a side can miss it by rounding, as 3 times 0.3 misses 0.9, but by
+// less than this share of the side.
+const rounding_in_sides = 1e-15
+
+// Grain i fits where it is with the radius `bodies[i].size * scale`.
+pub data Snapped { bodies: List<Body>, scale: F64 }
+
+// Moves each center to the nearest grid point, and lowers the scale if the grains need it to fit.
+pub fn snap(box: Container, bodies: [Body], scale: F64, step: F64) -> Snapped {
+  moved = bodies.map(body => Body {
+    ..body,
+    center: container.point_by(
+      box,
+      axis => nearest_multiple(box.side(axis), body.center.component(axis), step),
+    ),
+  })
+
+  Snapped { scale: fitting_scale(box, moved, scale), bodies: moved }
+}
+
+// A multiple at a wraparound wall or beyond it gives way to 0, which is at least as near.
+fn nearest_multiple(side: Side, position: F64, step: F64) -> F64 {
+  multiple = (position / step).round() * step
+  is_at_end = multiple >= side.length * (1.0 - rounding_in_sides)
+  if side.walls is :wraparound and is_at_end { 0.0 } else { multiple }
+}
+
+// Returns the greatest scale, up to the given one, at which the grains fit. They may use half of
+// the tolerance, so that an overlap that's only rounding doesn't cost them a target.
+fn fitting_scale(box: Container, bodies: [Body], scale: F64) -> F64 {
+  slack = container.tolerance_in_boxes * container.longest_side(box) / 2.0
+  spheres = bodies.map(body => Sphere { center: body.center, radius: body.size * scale })
+  var fitting = scale
+  for Pair { first, second, image } in pairs.overlapping(box, spheres) {
+    (one, other) = (bodies[first], bodies[second])
+    distance = (other.center + image.offset(box.lengths()) - one.center).length()
+    fitting = min(fitting, (distance + slack) / (one.size + other.size))
+  }
+
+  for wall in box.solid_walls() {
+    for body in bodies {
+      fitting = min(fitting, (box.distance_to(wall, body.center) + slack) / body.size)
+    }
+  }
+
+  fitting
+}
