@@ -14,6 +14,7 @@ import ./geometry/clearance
 import ./geometry/container
 import ./geometry/pairs { Sphere }
 import ./request
+import ./simulation/grid
 import ./simulation/swelling { Rules, Swollen }
 
 pub type Container = container.Container
@@ -61,10 +62,12 @@ pub data Packing {
 pub fn pack(sizes: [F64], box: Container, edit rng: Rng, options: Options = Options {}) -> Packing
     fails Problem uses nothing {
   // A request is refused if a number is out of range, and otherwise only for a grain that's too
-  // fine.
+  // fine, or a grid step that's too coarse.
   claim if request.is_in_range(box, options)
       and sizes.all(size => size.is_finite() and size > 0.0) {
-    succeeds or fails :grain_too_fine(_)
+    succeeds
+      or fails :grain_too_fine(_)
+      or (options.grid_step is not none and fails :grid_step_too_coarse)
   } else {
     fails
   }
@@ -148,7 +151,19 @@ pub fn pack(sizes: [F64], box: Container, edit rng: Rng, options: Options = Opti
 
   request.check(box, options)
   shares = request.shares_of_largest(sizes, box)
-  swollen = swelling.swell(box, shares, rules_for(options), edit rng)
+  rules = rules_for(options)
+
+  // A step that would be too coarse however large the grains grew is refused without a run.
+  if options.grid_step is some(step) {
+    request.check_step(step, shares, swelling.greatest_scale(box, shares, rules))
+  }
+
+  var swollen = swelling.swell(box, shares, rules, edit rng)
+  if options.grid_step is some(step) {
+    request.check_step(step, shares, swollen.scale)
+    swollen = put_on_grid(box, swollen, step, options.collision_budget)
+  }
+
   grains = List.filled_by(shares.size, at => Grain {
     center: swollen.bodies[at].center,
     radius: shares[at] * swollen.scale,
@@ -185,6 +200,19 @@ fn rules_for(options: Options) -> Rules {
     target_density: options.target_density,
     collision_budget: options.collision_budget,
     jam_gap: options.jam_gap,
+  }
+}
+
+fn put_on_grid(box: Container, swollen: Swollen, step: F64, collision_budget: Int) -> Swollen {
+  snapped = grid.snap(box, swollen.bodies, swollen.scale, step)
+
+  // A grain that spanned the container excused a spent budget, but not once it has been shrunk.
+  has_lost_excuse = swollen.collisions == collision_budget and snapped.scale != swollen.scale
+  Swollen {
+    bodies: snapped.bodies,
+    scale: snapped.scale,
+    collisions: swollen.collisions,
+    is_out_of_budget: swollen.is_out_of_budget or has_lost_excuse,
   }
 }
 

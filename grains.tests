@@ -27,6 +27,7 @@ fn expect_rules_hold(packing: Packing, sizes: [F64], box: Container, options: Op
   expect_no_overlap(grains, box, packing.tolerance)
   expect_contacts_listed(packing, box, options.contact_gap)
   expect_rattlers_listed(packing, box)
+  if options.grid_step is some(step) { expect_on_grid(grains, box, step) }
 
   var filled = grains.sum(grain => {
     disk = pi * (grain.radius / lengths.x) * (grain.radius / lengths.y)
@@ -72,6 +73,18 @@ fn expect_no_overlap(grains: [Grain], box: Container, tolerance: F64) {
         expect (other.center + offset - one.center).length()
           >= one.radius + other.radius - tolerance
       }
+    }
+  }
+}
+
+// A float can miss a multiple by its own rounding, and no more.
+fn expect_on_grid(grains: [Grain], box: Container, step: F64) {
+  for grain in grains {
+    for axis in 0..box.dimensions() {
+      (position, side) = (grain.center.component(axis), box.side(axis))
+      miss = position.floor_mod(step)
+      expect min(miss, step - miss) <= position * F64.epsilon()
+      expect 0.0 <= position < side.length
     }
   }
 }
@@ -172,12 +185,8 @@ fn grip_along_axis(box: Container, directions: [Point]) -> F64 {
   min(heights.max() else 0.0, -(heights.min() else 0.0))
 }
 
-test "any request is packed by the rules" (seed: u32) {
-  var rng = random.new(seed)
-  box = samples.random_container(each(samples.Kind.all), edit rng)
-  count = rng.below(16)
-  sizes = samples.random_sizes(edit rng, count)
-  options = Options {
+fn random_options(edit rng: Rng) -> Options {
+  Options {
     growth_speed: [0.02, 0.1, 1.0, 100.0][rng.below(4)],
     settling_speed: [0.001, 0.1, 100.0][rng.below(3)],
     target_density: if rng.chance(0.5) { 1.0 - rng.float() } else { none },
@@ -185,7 +194,14 @@ test "any request is packed by the rules" (seed: u32) {
     jam_gap: [1e-12, 1e-8, 1e-3, 0.9][rng.below(4)],
     contact_gap: [1e-5, 0.01, 0.9][rng.below(3)],
   }
+}
 
+test "any request is packed by the rules" (seed: u32) {
+  var rng = random.new(seed)
+  box = samples.random_container(each(samples.Kind.all), edit rng)
+  count = rng.below(16)
+  sizes = samples.random_sizes(edit rng, count)
+  options = random_options(edit rng)
   expect_rules_hold(pack(sizes, box, edit rng, options), sizes, box, options)
 }
 
@@ -646,4 +662,117 @@ test "five balls as wide as a cylinder are free to slide along it" {
 test "balls that fill a cylinder from end to end are held" {
   packing = jammed_equal(3, Container.cylinder(1.0, 3.0, :solid), each(0..3), 0.5, 0.666667)
   expect packing.rattlers == []
+}
+
+fn smallest_diameter(packing: Packing) -> F64 {
+  2.0 * (packing.grains.map(grain => grain.radius).min() else panic("there are no grains"))
+}
+
+test "any request is packed by the rules on a grid, and a fine one costs little" (seed: u32) {
+  var rng = random.new(seed)
+  box = samples.random_container(each(samples.Kind.all), edit rng)
+  count = 1 + rng.below(15)
+  sizes = samples.random_sizes(edit rng, count)
+  plain_options = random_options(edit rng)
+  plain = packed(sizes, box, plain_options, seed)
+
+  share = [0.0199, 0.01, 0.99e-4, 1e-9, 1e-16, 1e-30][rng.below(6)]
+  options = Options { ..plain_options, grid_step: share * smallest_diameter(plain) }
+  packing = packed(sizes, box, options, seed)
+  expect_rules_hold(packing, sizes, box, options)
+  expect 0.9 * plain.density <= packing.density <= plain.density
+  if share < 1e-4 { expect packing.density.is_near(plain.density, 0.001) }
+}
+
+test "a grid step that's out of range is refused" {
+  grid_step = each(0.0, -0.01, 1e-60, 2e50, F64.infinity(), F64.nan())
+  expect packed(List.filled(each(0, 1), 1.0), square, Options { grid_step }) fails :bad_grid_step
+}
+
+test "a grid step is too coarse just above a fiftieth of the smallest grain, however a run ends" {
+  sizes = [3.0, 2.0, 1.0, 2.0]
+  options = each(Options {}, Options { target_density: 0.1 }, Options { collision_budget: 0 })
+  limit = smallest_diameter(packed(sizes, square, options)) / 50.0
+  expect packed(sizes, square, Options { ..options, grid_step: 0.999 * limit }) succeeds
+  for grid_step in [1.001 * limit, 1.0, 1e50] {
+    expect packed(sizes, square, Options { ..options, grid_step }) fails :grid_step_too_coarse
+  }
+}
+
+test "a grid step that's too coarse for the target is refused without a run" {
+  var rng = random.new(1), unused = random.new(1)
+  options = Options { target_density: 0.01, grid_step: 0.01 }
+  expect pack([1.0], square, edit rng, options) fails :grid_step_too_coarse
+  expect rng.float() == unused.float()
+}
+
+test "no sizes give an empty container on any grid" {
+  packing = packed([], square, Options { grid_step: each(1e-50, 0.01, 1e50) })
+  expect packing.grains.is_empty() and packing.density == 0.0
+  expect packing.outcome == :stopped_gaining
+}
+
+// Packs grains on a grid, which has to end with this outcome and this largest radius.
+fn packed_on_grid(
+  sizes: [F64],
+  box: Container,
+  options: Options,
+  outcome: Outcome,
+  radius: F64,
+) -> Packing {
+  packing = packed(sizes, box, options, each(0..5))
+  expect_rules_hold(packing, sizes, box, options)
+  expect packing.outcome == outcome and packing.largest_radius.is_near(radius, 1e-5)
+  packing
+}
+
+test "one disk fills a square from the grid point in its middle" {
+  box = Container.rectangle(10.0, 10.0, :solid)
+  packing = packed_on_grid([1.0], box, Options { grid_step: 0.01 }, :stopped_gaining, 5.0)
+  expect packing.grains[0].center == middle and packing.density.is_near(0.785398, 1e-5)
+}
+
+test "four disks on a grid hold each other in a square" {
+  box = Container.rectangle(4.0, 4.0, :solid)
+  options = Options { grid_step: 0.001 }
+  packing = packed_on_grid(List.filled(4, 1.0), box, options, :stopped_gaining, 1.0)
+  expect packing.grains.map(grain => (grain.center.x, grain.center.y)).sorted()
+    == [(1.0, 1.0), (1.0, 3.0), (3.0, 1.0), (3.0, 3.0)]
+  expect packing.contacts.size == 4 and packing.wall_contacts.size == 8 and packing.rattlers == []
+}
+
+test "one ball on a grid is held by a cylinder and its ends" {
+  box = Container.cylinder(2.0, 2.0, :solid)
+  packing = packed_on_grid([1.0], box, Options { grid_step: 0.001 }, :stopped_gaining, 1.0)
+  expect packing.grains[0].center == vec3(1.0, 1.0, 1.0) and packing.density.is_near(0.666667, 1e-5)
+  expect packing.wall_contacts.size == 3 and packing.rattlers == []
+}
+
+test "a thin gas is on the grid, whether it reaches its target or runs out of budget" {
+  (sizes, box) = (List.filled(100, 1.0), Container.rectangle(100.0, 100.0, :wraparound))
+  options = Options { target_density: 0.05, grid_step: 0.000001 }
+  _ = packed_on_grid(sizes, box, options, :reached_target, 1.261566)
+
+  short_options = Options { ..options, collision_budget: 20 }
+  short = packed(sizes, box, short_options)
+  expect_rules_hold(short, sizes, box, short_options)
+  expect short.outcome == :out_of_budget and short.collisions == 20
+}
+
+test "a cylinder's grid is counted from the origin, and not from its axis" {
+  sizes = List.filled(40, 1.0) + List.filled(10, 2.0)
+  box = Container.cylinder(100.0, 50.0, :wraparound, core: 20.0)
+  options = Options { target_density: 0.02, grid_step: 0.00003 }
+  _ = packed_on_grid(sizes, box, options, :reached_target, 4.932424)
+}
+
+test "a run that spends its whole budget says so, if the grid stops its grains spanning the box" {
+  (sizes, box) = (List.filled(20, 1.0), Container.rectangle(1.0, 24.0, :wraparound))
+  fast = Options { growth_speed: 1.0 }
+  spent = Options { ..fast, collision_budget: packed(sizes, box, fast, 0).collisions }
+  (grid_step, outcome) = each((1e-9, Outcome.stopped_gaining), (0.019, Outcome.out_of_budget))
+  options = Options { ..spent, grid_step }
+  packing = packed(sizes, box, options, 0)
+  expect_rules_hold(packing, sizes, box, options)
+  expect packing.outcome == outcome
 }

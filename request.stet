@@ -10,6 +10,10 @@ const greatest_measure = 1e50
 // A grain has to be able to grow much wider than the tolerance, or that would promise nothing.
 const finest_grain_in_boxes = 1_000.0 * container.tolerance_in_boxes
 
+// The smallest grain has to be this many grid steps wide. Fitting the grid can then cost up to a
+// tenth of the density, and a much coarser one could put two centers on the same point.
+const fewest_steps_across = 50.0
+
 pub data Options {
   // How fast a grain of average volume widens, as a share of the speed at which grains move. Slower
   // growth takes longer and packs denser, and lets equal grains crystallize.
@@ -27,6 +31,9 @@ pub data Options {
   // A near contact is one that would touch if every radius were larger by this share. Keep it well
   // above jam_gap, or it will miss contacts that hold grains in place.
   contact_gap: F64 = 1e-4,
+  // Each coordinate of each center is a whole multiple of this length. It can be up to a fiftieth
+  // of the diameter that the smallest grain gets with none.
+  grid_step: F64? = none,
 }
 
 pub type Problem =
@@ -42,6 +49,8 @@ pub type Problem =
   | bad_collision_budget
   | bad_jam_gap
   | bad_contact_gap
+  | bad_grid_step
+  | grid_step_too_coarse
 
 Problem is Shown {
   fn text(self) -> Text {
@@ -57,6 +66,8 @@ Problem is Shown {
       :bad_collision_budget => "collision_budget can't be negative"
       :bad_jam_gap => "jam_gap has to be above 0 and below 1"
       :bad_contact_gap => "contact_gap has to be from 0 to 1"
+      :bad_grid_step => "grid_step has to be from 1e-50 to 1e50"
+      :grid_step_too_coarse => "grid_step would be over a fiftieth of the smallest grain's diameter"
     }
   }
 }
@@ -74,6 +85,7 @@ pub spec fn is_in_range(box: Container, options: Options) -> Bool {
     and options.collision_budget >= 0
     and 0.0 < options.jam_gap < 1.0
     and 0.0 <= options.contact_gap <= 1.0
+    and 1e-50 <= (options.grid_step else 1.0) <= 1e50
 }
 
 pub fn check(box: Container, options: Options) fails Problem {
@@ -94,6 +106,7 @@ pub fn check(box: Container, options: Options) fails Problem {
   if options.collision_budget < 0 { fail :bad_collision_budget }
   if not (0.0 < options.jam_gap < 1.0) { fail :bad_jam_gap }
   if not (0.0 <= options.contact_gap <= 1.0) { fail :bad_contact_gap }
+  if options.grid_step is some(step) and not is_measure(step) { fail :bad_grid_step }
 }
 
 fn is_measure(value: F64) -> Bool { least_measure <= value <= greatest_measure }
@@ -110,4 +123,10 @@ pub fn shares_of_largest(sizes: [F64], box: Container) -> List<F64> fails Proble
   finest = finest_grain_in_boxes * container.longest_side(box)
   if shares.find_where(share => share * widest < finest) is some(at) { fail :grain_too_fine(at) }
   shares
+}
+
+// Refuses a grid step that's too coarse for grains with the radii `shares[i] * scale`.
+pub fn check_step(step: F64, shares: [F64], scale: F64) fails Problem {
+  smallest = shares.min() else return
+  if step > 2.0 * smallest * scale / fewest_steps_across { fail :grid_step_too_coarse }
 }

@@ -11,6 +11,8 @@ test "a problem names what's wrong" {
     (Problem.bad_collision_budget, "collision_budget "),
     (Problem.bad_jam_gap, "jam_gap "),
     (Problem.bad_contact_gap, "contact_gap "),
+    (Problem.bad_grid_step, "grid_step "),
+    (Problem.grid_step_too_coarse, "grid_step "),
   )
 
   expect "{problem}".starts_with(subject)

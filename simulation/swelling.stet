@@ -59,6 +59,11 @@ pub fn filling_scale(box: Container, sizes: [F64]) -> F64 {
   container.edge_of(box, box.volume() / volume)
 }
 
+// Returns the scale that a run gives if neither a jam nor its budget stops it sooner.
+pub fn greatest_scale(box: Container, sizes: [F64], rules: Rules) -> F64 {
+  Gauge(box, sizes, rules).last_scale
+}
+
 // Swells the grains until one of the rules stops them. The largest size has to be 1.
 pub fn swell(box: Container, sizes: [F64], rules: Rules, edit rng: Rng) -> Swollen {
   require rules.collision_budget >= 0
