@@ -146,6 +146,7 @@ pub fn pack(sizes: [F64], box: Container, edit rng: Rng, options: Options = Opti
       and identical(rules.settling_speed, options.settling_speed)
       and identical(rules.target_density, options.target_density)
       and identical(rules.jam_gap, options.jam_gap)
+      and identical(rules.grid_step, options.grid_step)
       and rules.collision_budget == options.collision_budget
   }
 
@@ -200,6 +201,7 @@ fn rules_for(options: Options) -> Rules {
     target_density: options.target_density,
     collision_budget: options.collision_budget,
     jam_gap: options.jam_gap,
+    grid_step: options.grid_step,
   }
 }
 

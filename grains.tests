@@ -776,3 +776,60 @@ test "a run that spends its whole budget says so, if the grid stops its grains s
   expect_rules_hold(packing, sizes, box, options)
   expect packing.outcome == outcome
 }
+
+test "a target that's within reach is reached on any grid" (seed: u32) {
+  var rng = random.new(seed)
+  box = samples.random_container(each(samples.Kind.all), edit rng)
+  count = 1 + rng.below(15)
+  sizes = samples.random_sizes(edit rng, count)
+  fast = Options { growth_speed: 0.1, jam_gap: 1e-3 }
+  jammed = packed(sizes, box, fast, seed)
+  plain_options = Options { ..fast, target_density: (0.5 + 0.3 * rng.float()) * jammed.density }
+  plain = packed(sizes, box, plain_options, seed)
+
+  share = [0.0199, 0.01, 1e-3, 1e-16][rng.below(4)]
+  options = Options { ..plain_options, grid_step: share * smallest_diameter(plain) }
+  packing = packed(sizes, box, options, seed)
+  expect_rules_hold(packing, sizes, box, options)
+  expect packing.outcome == :reached_target and packing.density == plain.density
+}
+
+test "the growth that makes room for a grid is charged to the budget" {
+  (sizes, box) = (List.filled(100, 1.0), Container.cuboid(1.0, 1.0, 1.0, each(:solid, :wraparound)))
+  plain = packed(sizes, box, Options { target_density: 0.45 })
+  options = Options { target_density: 0.45, grid_step: smallest_diameter(plain) / 100.0 }
+  free = packed(sizes, box, options)
+  expect free.outcome == :reached_target and free.collisions > plain.collisions
+
+  short_options = Options { ..options, collision_budget: plain.collisions + each(0, 1) }
+  short = packed(sizes, box, short_options)
+  expect_rules_hold(short, sizes, box, short_options)
+  expect short.outcome == :out_of_budget
+}
+
+test "a target in the thin gas is soon reached on a grid, however slow the speed" {
+  (sizes, box) = (List.filled(2_000, 1.0), Container.rectangle(1.0, 1.0, :wraparound))
+  (growth_speed, target_density) = each((1e-9, 0.05), (1e-30, 0.049))
+  slow = Options { growth_speed, target_density, collision_budget: 10_000 }
+
+  // Some seeds fit the grid by luck, with no more growth.
+  var extra_collisions = 0
+  for seed in 0..4 {
+    plain = packed(sizes, box, slow, seed)
+    options = Options { ..slow, grid_step: smallest_diameter(plain) / 50.5 }
+    packing = packed(sizes, box, options, seed)
+    expect packing.outcome == :reached_target
+    extra_collisions += packing.collisions - plain.collisions
+  }
+
+  expect 0 < extra_collisions < 500
+}
+
+// The middle of the square is 0.005 from the nearest grid line.
+test "a target that only the grid puts out of reach isn't said to be reached" {
+  box = Container.rectangle(10.01, 10.01, :solid)
+  plain_options = Options { target_density: 0.785 }
+  expect packed([1.0], box, plain_options).outcome == :reached_target
+  options = Options { ..plain_options, grid_step: 0.01 }
+  _ = packed_on_grid([1.0], box, options, :stopped_gaining, 5.0)
+}

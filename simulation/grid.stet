@@ -25,6 +25,13 @@ pub fn snap(box: Container, bodies: [Body], scale: F64, step: F64) -> Snapped {
   Snapped { scale: fitting_scale(box, moved, scale), bodies: moved }
 }
 
+// Returns how much of their scale grains could lose to the grid. A center moves by at most half of
+// a cell's diagonal, and that costs the smallest grain the most.
+pub fn greatest_loss(box: Container, sizes: [F64], step: F64) -> F64 {
+  smallest = sizes.min() else return 0.0
+  step * F64(box.dimensions()).sqrt() / 2.0 / smallest
+}
+
 // A multiple at a wraparound wall or beyond it gives way to 0, which is at least as near.
 fn nearest_multiple(side: Side, position: F64, step: F64) -> F64 {
   multiple = (position / step).round() * step

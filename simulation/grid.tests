@@ -48,3 +48,16 @@ test "an overlap that's only rounding shrinks nothing" {
   scale = 0.25 + 1e-14
   expect snap(box, [disk(0.25, 0.5), disk(0.75, 0.5)], scale, 0.25).scale == scale
 }
+
+// Each center is just short of a cell's middle, and moves straight toward the other.
+test "the greatest loss is what the worst two grains lose" {
+  box = each(Container.rectangle(99.0, 99.0, :solid), Container.cuboid(99.0, 99.0, 99.0, :solid))
+  bodies = [40.500_001, 60.499_999].map(place => Body {
+    ..disk(0.0, 0.0, size: 0.5),
+    center: container.point_by(box, _ => place),
+  })
+
+  scale = (bodies[1].center - bodies[0].center).length()
+  loss = scale - snap(box, bodies, scale, 1.0).scale
+  expect loss.is_near(greatest_loss(box, [1.0, 0.5, 0.5], 1.0), 1e-5)
+}

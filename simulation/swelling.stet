@@ -7,6 +7,7 @@ import math { tau }
 import random { Rng }
 import vectors { vec3 }
 import ../geometry/container { Container, Point }
+import ./grid
 import ./round { Body, Plan, Report }
 
 // A full round has this many collisions for each grain, and a few more so that a handful of grains
@@ -45,6 +46,7 @@ pub data Rules {
   target_density: F64?,
   collision_budget: Int,
   jam_gap: F64,
+  grid_step: F64? = none,
 }
 
 // Grain i has the radius `sizes[i] * scale`.
@@ -65,6 +67,10 @@ pub fn greatest_scale(box: Container, sizes: [F64], rules: Rules) -> F64 {
 }
 
 // Swells the grains until one of the rules stops them. The largest size has to be 1.
+//
+// A grid step changes nothing until they reach their goal. If they wouldn't fit the grid at that
+// size, they swell on until they would, and are returned at the goal's size with that room to
+// spare.
 pub fn swell(box: Container, sizes: [F64], rules: Rules, edit rng: Rng) -> Swollen {
   require rules.collision_budget >= 0
 
@@ -93,7 +99,8 @@ pub fn swell(box: Container, sizes: [F64], rules: Rules, edit rng: Rng) -> Swoll
     return Swollen { bodies: [], scale: 0.0, collisions: 0, is_out_of_budget: false }
   }
 
-  gauge = Gauge(box, sizes, rules)
+  var gauge = Gauge(box, sizes, rules)
+  (goal, beyond_goal) = (gauge.last_scale, gauge.with_room_for_grid(box, sizes))
   var bodies = scatter(box, sizes, edit rng)
   var scale = 0.0, collisions = 0, leash = gauge.longest_leash, is_settling = false
   loop {
@@ -105,15 +112,23 @@ pub fn swell(box: Container, sizes: [F64], rules: Rules, edit rng: Rng) -> Swoll
 
     is_spent = collisions == rules.collision_budget
     if (is_spent and report.reached_collision_limit)
-        or scale >= gauge.last_scale
+        or scale >= beyond_goal.last_scale
+        or (scale >= goal and fits_grid(box, bodies, goal, rules.grid_step))
         or gauge.has_stalled(plan, report, is_settling) {
+      if scale > goal { scale = goal }
       is_out_of_budget = is_spent and not (scale >= spanning_scale(box))
       return Swollen { bodies, scale, collisions, is_out_of_budget }
     }
 
     is_settling = gauge.flew_less_than(max(tight_flight, rules.jam_gap), plan, report)
     leash = gauge.next_leash(leash, report)
+    if scale >= goal { gauge = beyond_goal }
   }
+}
+
+fn fits_grid(box: Container, bodies: [Body], scale: F64, grid_step: F64?) -> Bool {
+  step = grid_step else return true
+  grid.snap(box, bodies, scale, step).scale >= scale
 }
 
 fn scatter(box: Container, sizes: [F64], edit rng: Rng) -> List<Body> {
@@ -196,6 +211,15 @@ fn Gauge.new(box: Container, sizes: [F64], rules: Rules) -> Gauge {
     // If only a few grains jam, their flights are shorter than the average by up to this root.
     shortest_flight: shortest_flight * container.longest_side(box) * F64(sizes.size).sqrt(),
   }
+}
+
+// Moves both scales up by all that the grid could take away. Brisk growth has to go further too, or
+// a target in the thin gas could take ages at a slow speed that it never needed with no grid.
+fn Gauge.with_room_for_grid(self, box: Container, sizes: [F64]) -> Gauge {
+  step = @rules.grid_step else return self
+  room = grid.greatest_loss(box, sizes, step)
+  last_scale = min(@last_scale + room, spanning_scale(box))
+  Gauge { ..self, brisk_scale: min(@brisk_scale + room, last_scale), last_scale }
 }
 
 fn Gauge.plan(self, scale: F64, is_settling: Bool, leash: F64, collisions_left: Int) -> Plan {
