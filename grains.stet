@@ -99,6 +99,11 @@ pub fn pack(sizes: [F64], box: Container, edit rng: Rng, options: Options = Opti
     every grain in result.grains { clearance.is_inside(box, grain, result.tolerance) }
   }
 
+  // With a grid step, every center is on the grid, whatever the outcome.
+  claim if succeeds and options.grid_step is some(step) {
+    every grain in result.grains { grid.is_on_grid(box, grain.center, step) }
+  }
+
   // The density is that of the returned grains.
   claim if succeeds {
     identical(result.density, density.of_grains(box, result.grains))

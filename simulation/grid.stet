@@ -1,7 +1,7 @@
 // Moves grains to a grid, whose points are whole multiples of a step from the origin, and finds how
 // large they can be there.
 
-import ../geometry/container { Container, Side }
+import ../geometry/container { Container, Point, Side }
 import ../geometry/pairs { Pair, Sphere }
 import ./round { Body }
 
@@ -12,8 +12,23 @@ const rounding_in_sides = 1e-15
 // Grain i fits where it is with the radius `bodies[i].size * scale`.
 pub data Snapped { bodies: List<Body>, scale: F64 }
 
+pub spec fn is_on_grid(box: Container, center: Point, step: F64) -> Bool {
+  is_grid_line(box.x, center.x, step)
+    and is_grid_line(box.y, center.y, step)
+    and if box.z is some(side) { is_grid_line(side, center.z, step) } else { center.z == 0.0 }
+}
+
+// It's a whole number of steps, as floats multiply that out, and hasn't reached a wraparound wall.
+spec fn is_grid_line(side: Side, position: F64, step: F64) -> Bool {
+  (position == 0.0 or any count: F64 { identical(position, count.round() * step) })
+    and if side.walls is :wraparound and side.length > 0.0 { not (position >= side.length) }
+}
+
 // Moves each center to the nearest grid point, and lowers the scale if the grains need it to fit.
 pub fn snap(box: Container, bodies: [Body], scale: F64, step: F64) -> Snapped {
+  claim result.bodies.size == bodies.size
+  claim every body in result.bodies { is_on_grid(box, body.center, step) }
+
   moved = bodies.map(body => Body {
     ..body,
     center: container.point_by(
@@ -34,8 +49,10 @@ pub fn greatest_loss(box: Container, sizes: [F64], step: F64) -> F64 {
 
 // A multiple at a wraparound wall or beyond it gives way to 0, which is at least as near.
 fn nearest_multiple(side: Side, position: F64, step: F64) -> F64 {
+  claim is_grid_line(side, result, step)
+
   multiple = (position / step).round() * step
-  is_at_end = multiple >= side.length * (1.0 - rounding_in_sides)
+  is_at_end = multiple >= side.length or side.length - multiple < rounding_in_sides * side.length
   if side.walls is :wraparound and is_at_end { 0.0 } else { multiple }
 }
 

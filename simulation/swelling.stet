@@ -110,10 +110,11 @@ pub fn swell(box: Container, sizes: [F64], rules: Rules, edit rng: Rng) -> Swoll
     collisions += report.collisions
     scale = gauge.scale_after(plan, report)
 
+    is_full_grown = scale >= goal
+      and (scale >= beyond_goal.last_scale or fits_grid(box, bodies, goal, rules.grid_step))
     is_spent = collisions == rules.collision_budget
     if (is_spent and report.reached_collision_limit)
-        or scale >= beyond_goal.last_scale
-        or (scale >= goal and fits_grid(box, bodies, goal, rules.grid_step))
+        or is_full_grown
         or gauge.has_stalled(plan, report, is_settling) {
       if scale > goal { scale = goal }
       is_out_of_budget = is_spent and not (scale >= spanning_scale(box))
