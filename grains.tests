@@ -684,6 +684,20 @@ test "any request is packed by the rules on a grid, and a fine one costs little"
   if share < 1e-4 { expect packing.density.is_near(plain.density, 0.001) }
 }
 
+test "the finest grid step is kept to in the smallest and the largest containers" {
+  length = each(1e-46, 1.0, 1e49)
+  walls: Walls = each(:solid, :wraparound)
+  box = each(
+    Container.cuboid(length, length, 2.0 * length, walls),
+    Container.cylinder(length, length, walls, core: length / 4.0),
+  )
+
+  (sizes, options) = ([2.0, 1.0, 1.0], Options { target_density: 0.03, grid_step: 1e-50 })
+  packing = packed(sizes, box, options)
+  expect_rules_hold(packing, sizes, box, options)
+  expect packing.outcome == :reached_target
+}
+
 test "a grid step that's out of range is refused" {
   grid_step = each(0.0, -0.01, 1e-60, 2e50, F64.infinity(), F64.nan())
   expect packed(List.filled(each(0, 1), 1.0), square, Options { grid_step }) fails :bad_grid_step

@@ -1,0 +1,57 @@
+// Packs realistic numbers of grains on a fine grid, and compares each run with one that has none.
+
+import grains { Container, Options, Packing }
+import random
+
+fn main() {
+  many_balls_reach_their_target()
+  a_jam_keeps_its_frame()
+}
+
+fn many_balls_reach_their_target() {
+  box = Container.cylinder(100.0, 50.0, :wraparound, core: 20.0)
+  sizes = List.filled_by(20_000, at => if at % 5 == 0 { 2.0 } else { 1.0 })
+  options = Options { growth_speed: 0.1, target_density: 0.55 }
+  (plain, gridded) = pack_both(sizes, box, options, 0.99e-4)
+  check(gridded.outcome is :reached_target, "the target")
+  check(gridded.collisions > plain.collisions, "some growth to make room for the grid")
+}
+
+// README.md advises a step of a tenth of the contact gap.
+fn a_jam_keeps_its_frame() {
+  box = Container.cuboid(1.0, 1.0, 1.0, :wraparound)
+  (plain, gridded) = pack_both(List.filled(300, 1.0), box, Options {}, 1e-5)
+  check(gridded.outcome is :stopped_gaining, "a jam")
+  check(gridded.rattlers == plain.rattlers, "the same loose grains")
+}
+
+// Packs with no step, and then with one that's this share of the smallest grain's diameter.
+fn pack_both(sizes: [F64], box: Container, options: Options, share: F64) -> (Packing, Packing) {
+  plain = timed_pack("no grid", sizes, box, options)
+  step = share * 2.0 * (plain.grains.map(grain => grain.radius).min() else panic("no grains"))
+  gridded = timed_pack("a fine grid", sizes, box, Options { ..options, grid_step: step })
+  check(gridded.density.is_near(plain.density, 0.001), "nearly the same density")
+  check(gridded.collisions <= plain.collisions * 101 / 100, "hardly more collisions")
+  for grain in gridded.grains {
+    for axis in 0..3 {
+      steps = grain.center.component(axis) / step
+      check(steps.is_near(steps.round(), 1e-6), "every center on the grid")
+    }
+  }
+
+  (plain, gridded)
+}
+
+fn timed_pack(name: Str, sizes: [F64], box: Container, options: Options) -> Packing {
+  var rng = random.new(1)
+  start = Clock.monotonic()
+  packing = grains.pack(sizes, box, edit rng, options)
+  Console.print("{name}: density {packing.density.to_fixed(5)} in {Clock.monotonic() - start}")
+  packing
+}
+
+fn check(holds: Bool, expected: Str) {
+  if not holds { fail Unexpected { expected } }
+}
+
+data Unexpected { expected: Text }
