@@ -1,7 +1,7 @@
 # Notes
 
 ## Open questions about the spec
-None.
+- Should a run with a fine grid step give up early on a target that's within about 0.0005 of the jam's density? The ticket says that a fine step takes about as long as none. There the grains swell on toward the jam to make room for the grid, which took twice as long for 1,000 balls. Giving up sooner would say "stopped gaining" of grains that were still gaining, so rule 3 was kept.
 
 ## Rules that must always hold
 Each rule, here and below, holds in a dish or a cylinder as it does in a box.
@@ -37,4 +37,5 @@ Each rule, here and below, holds in a dish or a cylinder as it does in a box.
 - With a grid step, the grains swell just as they would with none. Each center then goes to the nearest grid point, and all the radii shrink by one factor, just enough to fit there. They're never made larger.
 - If that would miss a target that the grains had reached, they swell on until they fit the grid at the target's size, or jam, or the budget is spent. Those collisions are charged. A thin gas keeps its brisk speed meanwhile.
 - A grid step is too coarse if it's over a fiftieth of the diameter that the smallest grain gets with no step. With no sizes, no step is too coarse.
+- Grains that spanned the container, and were then shrunk to fit a grid, have stopped gaining, or are out of budget if they used all of it.
 - Along a wraparound axis, a multiple of the step that's short of the side only by rounding counts as the side, and becomes 0.

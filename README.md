@@ -67,10 +67,21 @@ fn main() {
 | `collision_budget` | no limit | The most collisions to work out, counting those with walls. |
 | `jam_gap` | 1e-8 | The grains have jammed when they move less than this share of a diameter between collisions. |
 | `contact_gap` | 1e-4 | A near contact would touch if every radius were larger by this share. Keep it well above `jam_gap`. |
+| `grid_step` | none | Every coordinate of every center is a whole multiple of this length, counted from the origin. It can be up to a fiftieth of the diameter that the smallest grain gets with no step. |
 
 **With a wide mix of sizes, lower `growth_speed`.** A grain that's 100 times as wide as the average one, by volume, widens 100 times as fast. Keep the largest grain's speed to about 0.1 for an even mix. Above 1, it heaps the fine grains up around itself, and the run can take far longer than a slower one.
 
-`pack` fails with a `Problem` that names any number that's out of range. Floats set two limits: sides, diameters, heights and speeds are from 1e-50 to 1e50, and every grain has to be able to grow to a billionth of the longest side. A core also has to be narrower than its container, or it's a `:bad_core`.
+`pack` fails with a `Problem` that names any number that's out of range. Floats set two limits: sides, diameters, heights, speeds and the grid step are from 1e-50 to 1e50, and every grain has to be able to grow to a billionth of the longest side. A core also has to be narrower than its container, or it's a `:bad_core`.
+
+## Centers on a grid
+With `Options { grid_step: 0.01 }`, the centers are already round, whatever the outcome. The radii, density, contacts and rattlers are those of the grains where they're returned. The sides and the radii needn't be multiples of the step. Along a wraparound axis, a coordinate is at least 0 and less than the side.
+
+The grains swell as they would with no step. Then each center moves to the nearest grid point, and all the radii shrink just enough to fit. If that would miss your target, the grains first swell a little further, which counts toward your budget. Below, d is the diameter that the smallest grain gets with no step.
+
+- **A step over d / 50 is refused** as `:grid_step_too_coarse`. A small target or budget makes d small too. If a jam or the budget decides d, the refusal may come only after the run, which uses up random numbers.
+- **A step under d / 10,000** costs under 0.001 of density, and hardly any time. One of d / 50 can cost about a tenth of the density.
+- **A target that's nearer to a jam than that cost may be missed.** The run then goes on to the jam, and takes as long as one with no target.
+- **To keep a jam's contacts, keep the step under a tenth of `contact_gap` times d,** or raise `contact_gap`. The grid opens gaps of up to a few steps, so with a coarser one most grains really are loose by that measure.
 
 ## What you get
 | Field | Meaning |
@@ -88,13 +99,14 @@ On one core of a server, 1,000 equal balls reach a density of 0.6 in a second, a
 ## What's proved, checked and tested
 **Proved,** of every packing that's returned, in a box or a round container:
 - It has one grain for each size, in order, and each radius is `size / largest size * largest_radius`.
+- With a grid step, each coordinate is a whole number times the step, as floats multiply that out, and is less than the side along a wraparound axis.
 - Its `density` is the returned grains' area or volume over that of the open space, as floats work that out.
 - It says `:reached_target` exactly when that density is at least the target.
 - Its count of collisions is within the budget, and equals the budget if it says `:out_of_budget`. A run that used its whole budget never says `:stopped_gaining`, unless it has no grains or the largest spans the container. That the count is right is only tested. A jam is judged by how little the grains move, so a run can occasionally stop gaining just before it would have slipped free.
-- The simulation is given your speeds, target, budget and `jam_gap` unchanged. It plans growth at your speeds, except in the thin gas at the start, where it hurries no grain past a speed of 0.1. Where that gas ends, when growth slows to settle, and what the speeds do to the grains are only tested.
+- The simulation is given your speeds, target, budget, `jam_gap` and grid step unchanged. It plans growth at your speeds, except in the thin gas at the start, where it hurries no grain past a speed of 0.1. Where that gas ends, when growth slows to settle, and what the speeds do to the grains are only tested.
 - The contacts are looked for among the returned grains, at your `contact_gap`, and the rattlers are judged by the returned contacts. That the right ones are found is only tested.
 
-It's also proved that a number that's out of range is refused, as is a core that isn't narrower than its container, or a round container that was edited to be oval or to wrap sideways. Any other request is refused only as `:grain_too_fine`. Which grains are too fine, and that a problem names the right thing, are only tested. The compiler checks that `pack` reads no clock or anything else but its arguments.
+It's also proved that a number that's out of range is refused, as is a core that isn't narrower than its container, or a round container that was edited to be oval or to wrap sideways. Any other request is refused only as `:grain_too_fine` or, if it has a grid step, as `:grid_step_too_coarse`. Which grains are too fine, which steps are too coarse, and that a problem names the right thing, are only tested. The compiler checks that `pack` reads no clock or anything else but its arguments.
 
 **Checked on every call.** If one of these were false, `pack` would panic and not return the packing:
 - Every radius is above 0.
@@ -110,6 +122,7 @@ The check for overlaps has a search of its own, which is proved to miss no pair,
 - Grains widen at `growth_speed`, as timed by kinetic theory, and slow growth makes crystals and leaves sand evenly spread around a stone. A jam's cost follows `settling_speed`, and the gaps that it leaves follow `jam_gap`.
 - Jams have the known densities and the number of contacts that a rigid frame needs.
 - Grains start evenly through the open space. A few equal grains in a dish, a ring or a tube jam at the radii, contacts and rattlers that geometry gives.
+- On a grid, the same brute-force checks pass, a target with room to spare is still reached, and the cost in density and collisions is as given above.
 - A target that's within reach is reached, runs end, and a seed repeats its packing.
 
 The running times above were measured by hand.

@@ -10,7 +10,7 @@ const greatest_measure = 1e50
 // A grain has to be able to grow much wider than the tolerance, or that would promise nothing.
 const finest_grain_in_boxes = 1_000.0 * container.tolerance_in_boxes
 
-// The smallest grain has to be this many grid steps wide. Fitting the grid can then cost up to a
+// The smallest grain has to be this many grid steps wide. Fitting the grid can then cost about a
 // tenth of the density, and a much coarser one could put two centers on the same point.
 const fewest_steps_across = 50.0
 
