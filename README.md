@@ -99,14 +99,16 @@ On one core of a server, 1,000 equal balls reach a density of 0.6 in a second, a
 ## What's proved, checked and tested
 **Proved,** of every packing that's returned, in a box or a round container:
 - It has one grain for each size, in order, and each radius is `size / largest size * largest_radius`.
-- With a grid step, each coordinate is a whole number times the step, as floats multiply that out, and is less than the side along a wraparound axis.
+- With a grid step, each coordinate is a whole number times the step, and is less than the side along a wraparound axis. Floats round that product, so 3.07 can be 3.0700000000000003. That each center takes the nearest grid point, and that the radii shrink no more than they must, are only tested.
 - Its `density` is the returned grains' area or volume over that of the open space, as floats work that out.
 - It says `:reached_target` exactly when that density is at least the target.
-- Its count of collisions is within the budget, and equals the budget if it says `:out_of_budget`. A run that used its whole budget never says `:stopped_gaining`, unless it has no grains or the largest spans the container. That the count is right is only tested. A jam is judged by how little the grains move, so a run can occasionally stop gaining just before it would have slipped free.
-- The simulation is given your speeds, target, budget, `jam_gap` and grid step unchanged. It plans growth at your speeds, except in the thin gas at the start, where it hurries no grain past a speed of 0.1. Where that gas ends, when growth slows to settle, and what the speeds do to the grains are only tested.
+- Its count of collisions is within the budget, and equals the budget if it says `:out_of_budget`. A run that used its whole budget never says `:stopped_gaining`, unless it has no grains or the largest spans the container. That the count is right is only tested.
+- The simulation is given your speeds, target, budget, `jam_gap` and grid step unchanged. It plans growth at your speeds, except at the start, while the grains are far apart. There it may speed growth up, but to no more than 0.1 for any grain. When each speed applies, and that the grains really grow at it, are only tested.
 - The contacts are looked for among the returned grains, at your `contact_gap`, and the rattlers are judged by the returned contacts. That the right ones are found is only tested.
 
-It's also proved that a number that's out of range is refused, as is a core that isn't narrower than its container, or a round container that was edited to be oval or to wrap sideways. Any other request is refused only as `:grain_too_fine` or, if it has a grid step, as `:grid_step_too_coarse`. Which grains are too fine, which steps are too coarse, and that a problem names the right thing, are only tested. The compiler checks that `pack` reads no clock or anything else but its arguments.
+**It isn't proved that `:stopped_gaining` means a jam,** or that a packing is dense. A jam is judged by how little the grains move, so a run can occasionally stop just before they would have slipped free. On a grid, it's the grains before they were moved and shrunk that jammed, so those that you get may have room to spare.
+
+It's proved that a number that's out of range is refused, as is a core that isn't narrower than its container, or a round container that was edited to be oval or to wrap sideways. Any other request is refused only as `:grain_too_fine` or, if it has a grid step, as `:grid_step_too_coarse`. Which grains are too fine, which steps are too coarse, and that a problem names the right thing, are only tested. The compiler checks that `pack` reads no clock or anything else but its arguments.
 
 **Checked on every call.** If one of these were false, `pack` would panic and not return the packing:
 - Every radius is above 0.
