@@ -621,10 +621,18 @@ test "one disk fills a dish, and is held all the way round" {
   expect packing.tolerance.is_near(1e-11, 1e-26)
 }
 
-test "two equal disks jam in a dish, and are loose since only its curve holds them" {
+test "two equal disks jam in a dish, and its curve holds them" {
   packing = jammed_equal(2, Container.dish(10.0), each(0..3), 2.5, 0.5)
   expect packing.contacts.size == 1 and packing.wall_contacts.size == 2
-  expect packing.rattlers == [0, 1]
+  expect packing.rattlers == []
+}
+
+test "two disks jam across a dish, and a third rattles beside them" {
+  (sizes, box) = ([4.0, 2.0, 1.0], Container.dish(9.0))
+  packing = packed(sizes, box, Options {}, each(0..3))
+  expect_rules_hold(packing, sizes, box, Options {})
+  expect packing.outcome == :stopped_gaining and packing.largest_radius.is_near(3.0, 1e-5)
+  expect packing.rattlers == [2]
 }
 
 test "three disks in a dish hold each other against its wall" {
@@ -647,6 +655,16 @@ test "twelve disks span a ring, and are free to go round it" {
   }
 }
 
+test "three grains that span a ring are free to go round it, even between two ends" {
+  (box, density, walls_each) = each(
+    (Container.dish(10.0, core: 6.0), 0.1875, 2),
+    (Container.cylinder(10.0, 2.0, :solid, core: 6.0), 0.125, 4),
+  )
+
+  packing = jammed_equal(3, box, each(0..3), 1.0, density)
+  expect packing.wall_contacts.size == 3 * walls_each and packing.rattlers == [0, 1, 2]
+}
+
 test "thirteen disks in that ring jam against its outer wall" {
   packing = jammed_equal(13, Container.dish(10.0, core: 6.0), each(0..3), 0.965515, 0.757429)
   expect packing.contacts.size == 13 and grains_touching(packing, :outer).size == 13
@@ -661,6 +679,18 @@ test "five balls as wide as a cylinder are free to slide along it" {
 
 test "balls that fill a cylinder from end to end are held" {
   packing = jammed_equal(3, Container.cylinder(1.0, 3.0, :solid), each(0..3), 0.5, 0.666667)
+  expect packing.rattlers == []
+}
+
+test "ten balls jam in a zigzag from end to end of a tube, and its curve holds them" {
+  packing = jammed_equal(10, Container.cylinder(10.0, 80.0, :solid), each(1, 2), 4.091846, 0.456737)
+  expect packing.contacts.size == 9 and packing.wall_contacts.size == 12
+  expect packing.rattlers == []
+}
+
+test "ten balls jam in a zigzag round an endless tube, and its curve holds them" {
+  packing = packed(List.filled(10, 1.0), Container.cylinder(10.0, 80.0, :wraparound))
+  expect packing.outcome == :stopped_gaining and packing.contacts.size == 10
   expect packing.rattlers == []
 }
 
