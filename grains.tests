@@ -159,20 +159,40 @@ fn expect_contacts_listed(packing: Packing, box: Container, slack: F64) {
 fn expect_rattlers_listed(packing: Packing, box: Container) {
   var loose = List<Int>()
   for at in 0..packing.grains.size {
-    var directions = List<Point>()
-    for Contact { first, second, direction, .. } in packing.contacts {
-      if first == at and second != at { directions.push(direction) }
-      if first != at and second == at { directions.push(direction.scale(-1.0)) }
+    var others = List<Point>()
+    for Contact { first, second, direction, gap } in packing.contacts {
+      apart = direction.scale(packing.grains[first].radius + packing.grains[second].radius + gap)
+      if first == at and second != at { others.push(apart) }
+      if first != at and second == at { others.push(apart.scale(-1.0)) }
     }
 
-    for WallContact { grain, direction, .. } in packing.wall_contacts {
-      if grain == at { directions.push(direction) }
-    }
+    walls = packing.wall_contacts.filter(contact => contact.grain == at)
+    directions =
+      others.map(apart => apart.normalize_or_zero()) + walls.map(contact => contact.direction)
 
     // A move that presses by under a millionth may be taken for a slide, or it may not.
-    is_sleeved = packing.wall_contacts.any(contact => contact.grain == at and contact.is_all_round)
+    is_listed = packing.rattlers.has(at)
+    is_sleeved = walls.any(contact => contact.is_all_round)
     grip = if is_sleeved { grip_along_axis(box, directions) } else { samples.grip(box, directions) }
-    if grip <= 1e-9 or (grip <= 1e-6 and packing.rattlers.has(at)) { loose.push(at) }
+    if grip > 1e-6 or (grip > 1e-9 and not is_listed) { continue }
+
+    // Play of a hundredth of the radius is loose, half of that is held, and between may be either.
+    if walls.any(contact => contact.wall is :outer) {
+      Grain { center, radius } = packing.grains[at]
+      nook = samples.Nook {
+        off_axis: samples.off_axis(box, center),
+        others,
+        ends: walls
+          .filter(contact => contact.wall is :flat(_, _))
+          .map(contact => contact.direction),
+        has_core: walls.any(contact => contact.wall is :core),
+      }
+
+      least_play = radius / if is_listed { 200.0 } else { 100.0 }
+      if not nook.has_way_out(box, least_play) { continue }
+    }
+
+    loose.push(at)
   }
 
   expect packing.rattlers == loose
@@ -689,9 +709,39 @@ test "ten balls jam in a zigzag from end to end of a tube, and its curve holds t
 }
 
 test "ten balls jam in a zigzag round an endless tube, and its curve holds them" {
-  packing = packed(List.filled(10, 1.0), Container.cylinder(10.0, 80.0, :wraparound))
+  (sizes, box) = (List.filled(10, 1.0), Container.cylinder(10.0, 80.0, :wraparound))
+  packing = packed(sizes, box)
+  expect_rules_hold(packing, sizes, box, Options {})
   expect packing.outcome == :stopped_gaining and packing.contacts.size == 10
   expect packing.rattlers == []
+}
+
+// An odd count has to twist to meet itself through wraparound ends.
+test "no ball of a jammed zigzag is loose, in a tube from 1.1 to 1.8 balls wide" {
+  (width, count) = (each(1.1, 1.45, 1.8), each(4, 5))
+  ends: Walls = each(:solid, :wraparound)
+  rise = (1.0 - (width - 1.0).powi(2)).sqrt()
+  height = if ends is :solid { 1.0 + F64(count - 1) * rise } else { F64(count) * rise }
+  (sizes, box) = (List.filled(count, 1.0), Container.cylinder(width, height, ends))
+  packing = packed(sizes, box)
+  expect_rules_hold(packing, sizes, box, Options {})
+  expect packing.outcome == :stopped_gaining and packing.rattlers == []
+}
+
+test "a few grains that jam in a narrow round container are judged by the rules" (seed: u32) {
+  var rng = random.new(seed)
+  count = 2 + rng.below(4)
+  sizes = List.filled_by(count, _ => 1.0 + rng.float())
+  (ends, height) = (rng.choice(Walls.all) else :solid, F64(count) * (0.2 + 0.6 * rng.float()))
+  box = if rng.chance(0.3) { Container.dish(1.0) } else { Container.cylinder(1.0, height, ends) }
+  options = Options {
+    growth_speed: 0.1,
+    settling_speed: 0.03,
+    jam_gap: [1e-8, 1e-6, 1e-4][rng.below(3)],
+    contact_gap: [1e-3, 0.1][rng.below(2)],
+  }
+
+  expect_rules_hold(pack(sizes, box, edit rng, options), sizes, box, options)
 }
 
 fn smallest_diameter(packing: Packing) -> F64 {

@@ -1,5 +1,6 @@
 // Random boxes and sizes for the tests, and plain geometry that shares nothing with the package's.
 
+import math { tau }
 import random { Rng }
 import vectors { vec3 }
 import ./container { Container, Point, Side }
@@ -87,4 +88,68 @@ pub fn grip(box: Container, directions: [Point]) -> F64 {
   })
 
   grips.min() else 0.0
+}
+
+// A grain that's against the outer wall. `others` has the step from its center to that of each
+// grain that it touches, and `ends` has the direction of each flat wall that it touches.
+pub data Nook { off_axis: Point, others: List<Point>, ends: List<Point>, has_core: Bool }
+
+// Says whether the grain could be this far away, and no nearer to any contact. If so, it can get
+// there in a straight line that's square to two of them, or along the wall.
+pub fn Nook.has_way_out(self, box: Container, distance: F64) -> Bool {
+  axes = [vec3(1.0, 0.0, 0.0), vec3(0.0, 1.0, 0.0), vec3(0.0, 0.0, 1.0)]
+  sides = @others + @ends + [@off_axis] + axes
+  var moves = sides
+    .flat_map(one => sides.filter_map(other => one.cross(other).normalize()))
+    .map(way => way.scale(distance))
+
+  // The moves along the wall that could be free are those that just graze another contact.
+  steps = 64
+  for step in 0..steps {
+    (from, to) = (tau * F64(step) / F64(steps), tau * F64(step + 1) / F64(steps))
+    moves.push(@along_wall(from, distance))
+    for other in @others {
+      is_pressed_at_first = press(other, @along_wall(from, distance)) > 0.0
+      if is_pressed_at_first == (press(other, @along_wall(to, distance)) > 0.0) { continue }
+      var low = from, high = to
+      for _ in 0..40 {
+        middle = (low + high) / 2.0
+        is_pressed = press(other, @along_wall(middle, distance)) > 0.0
+        if is_pressed == is_pressed_at_first { low = middle } else { high = middle }
+      }
+
+      moves.push(@along_wall(low, distance))
+    }
+  }
+
+  moves.any(move => {
+    (box.z is not none or move.z.abs() <= 1e-9 * distance)
+      and move.length() >= (1.0 - 1e-9) * distance
+      and @greatest_press(move) <= 1e-9 * distance
+  })
+}
+
+// Returns a move that keeps its distance from the axis, and heads up the wall at this angle. It
+// falls short if the container is too narrow for it.
+pub fn Nook.along_wall(self, angle: F64, distance: F64) -> Point {
+  radius = @off_axis.length()
+  chord = (distance * angle.cos()).clamp(-2.0 * radius, 2.0 * radius)
+  sag = chord * chord / (2.0 * radius)
+  sideways = chord * max(1.0 - sag / (2.0 * radius), 0.0).sqrt()
+  out = @off_axis.scale(1.0 / radius)
+  vec3(-out.y, out.x, 0.0).scale(sideways) - out.scale(sag) + vec3(0.0, 0.0, distance * angle.sin())
+}
+
+// Returns the most that a move brings the grain nearer to any of its contacts.
+pub fn Nook.greatest_press(self, move: Point) -> F64 {
+  to_axis = press(@off_axis.scale(-1.0), vec3(move.x, move.y, 0.0))
+  var greatest = if @has_core { to_axis.abs() } else { -to_axis }
+  for other in @others { greatest = max(greatest, press(other, move)) }
+  for end in @ends { greatest = max(greatest, end.dot(move)) }
+  greatest
+}
+
+// Returns how much nearer a move brings the origin to a place, without subtracting two lengths.
+fn press(place: Point, move: Point) -> F64 {
+  (2.0 * place.dot(move) - move.length_squared()) / (place.length() + (place - move).length())
 }
