@@ -11,10 +11,10 @@ Each rule, here and below, holds in a dish or a cylinder as it does in a box.
 3. The outcome is true. "Reached the target" means that the density is at least my target, a run that my budget cut short never says that it stopped gaining, and I'm never charged more collisions than my budget.
 4. The density is the fraction of the open space that the returned grains fill. That leaves out a core.
 5. Every near contact is listed once, and nothing else is.
-6. A grain is called loose exactly when its near contacts leave it a way to move. A curved wall holds it as a flat one touching it at that spot would, unless it's near the outer wall all the way round, and then it can move only along the axis.
+6. A grain is called loose exactly when its near contacts leave it a way to move. The outer wall's curve counts, and on that wall, play of under a hundredth of the radius is none. A grain that's near it all the way round can move only along the axis. Otherwise a grain that can slide a fiftieth of its radius is never called held.
 7. The same request with the same random numbers gives the same packing.
 8. With a grid step, every center is on the grid, whatever the outcome. The rules above hold of the grains as they're returned, on the grid.
-9. A request with no grid step gives the packing that it always has for the same seed.
+9. A request with no grid step gives the grains, contacts, outcome and collisions that it always has for the same seed. In a box, it gives the same loose grains too.
 
 ## Other rules
 - The growth speed is that of a grain of average volume, even if a few coarse grains then widen faster than the fine ones move.
@@ -31,7 +31,7 @@ Each rule, here and below, holds in a dish or a cylinder as it does in a box.
 - A lone grain grows at a speed of at least 0.1 all the way.
 - Flights too short to tell from rounding count as a jam, however small `jam_gap` is.
 - In a small wraparound box, two grains have a contact for each side that they meet on. A grain as wide as the box has one with itself, which doesn't hold it.
-- A grain that can slide along its contacts is loose.
+- A grain that can slide along its contacts is loose. A near contact counts as touching, so any move that narrows its gap presses into it.
 - A grain is near the outer wall all the way round when even the furthest part of that wall is within its contact gap. Its one contact gives the least gap.
 - A round container that's edited so that its x and y sides differ, or wrap around, is refused.
 - With a grid step, the grains swell just as they would with none. Each center then goes to the nearest grid point, and all the radii shrink by one factor, just enough to fit there. They're never made larger.

@@ -51,7 +51,7 @@ fn main() {
 - Either may have a `core`, which is the diameter of a rod down the axis. The outer wall and the core are solid, and the axis is at x = y = half the outer diameter.
 - Every option and outcome means what it does in a box. The density and the target are fractions of the open space, which leaves out the core. The longest side is the greater of the diameter and the height. The largest grain spans the container, and stops the growth, when it's as wide as the diameter, the ring's width or the height.
 
-**A grain that only the curve itself holds is called loose,** such as either of two equal disks jammed in a dish. That's because a curved wall is taken to hold a grain as a flat wall touching it at that spot would. The exception is a grain that's near the outer wall all the way round. It has one contact with that wall, marked `is_all_round`, and can move only along the axis.
+**The outer wall's curve can hold a grain,** as it does two disks that are jammed across a dish, or a zigzag of balls in a narrow tube. Jams aren't exact, so **play of under a hundredth of the grain's radius counts as none.** A grain on that wall is held if every place that far from its center would press it into the wall or another near contact. A grain that's near the outer wall all the way round has one contact with it, marked `is_all_round`, and can move only along the axis.
 
 ## What you give
 - **Sizes.** Only their ratios matter. The package finds how large the grains can be in your container.
@@ -104,7 +104,7 @@ On one core of a server, 1,000 equal balls reach a density of 0.6 in a second, a
 - It says `:reached_target` exactly when that density is at least the target.
 - Its count of collisions is within the budget, and equals the budget if it says `:out_of_budget`. A run that used its whole budget never says `:stopped_gaining`, unless it has no grains or the largest spans the container. That the count is right is only tested.
 - The simulation is given your speeds, target, budget, `jam_gap` and grid step unchanged. It plans growth at your speeds, except at the start, while the grains are far apart. There it may speed growth up, but to no more than 0.1 for any grain. When each speed applies, and that the grains really grow at it, are only tested.
-- The contacts are looked for among the returned grains, at your `contact_gap`, and the rattlers are judged by the returned contacts. That the right ones are found is only tested.
+- The contacts are looked for among the returned grains, at your `contact_gap`, and the rattlers are judged by those grains and contacts. That the right ones are found is only tested.
 
 **It isn't proved that `:stopped_gaining` means a jam,** or that a packing is dense. A jam is judged by how little the grains move, so a run can occasionally stop just before they would have slipped free. On a grid, it's the grains before they were moved and shrunk that jammed, so those that you get may have room to spare.
 
@@ -123,7 +123,7 @@ The check for overlaps has a search of its own, which is proved to miss no pair,
 - The collisions, including those with curved walls, are compared with a plain simulation, and the test for a loose grain with other geometric rules.
 - Grains widen at `growth_speed`, as timed by kinetic theory, and slow growth makes crystals and leaves sand evenly spread around a stone. A jam's cost follows `settling_speed`, and the gaps that it leaves follow `jam_gap`.
 - Jams have the known densities and the number of contacts that a rigid frame needs.
-- Grains start evenly through the open space. A few equal grains in a dish, a ring or a tube jam at the radii, contacts and rattlers that geometry gives.
+- Grains start evenly through the open space. A few equal grains in a dish, a ring or a tube jam at the radii, contacts and rattlers that geometry gives. A grain on the outer wall that can slide a fiftieth of its radius is loose, and the limit of a hundredth is compared with a search by true distances.
 - On a grid, the same brute-force checks pass, a target with room to spare is still reached, and the cost in density and collisions is as given above.
 - A target that's within reach is reached, runs end, and a seed repeats its packing.
 

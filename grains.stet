@@ -141,7 +141,7 @@ pub fn pack(sizes: [F64], box: Container, edit rng: Rng, options: Options = Opti
         contacts.with_walls(box, result.grains, options.contact_gap),
       )
       and result.rattlers
-        == rattlers.find(box, result.grains.size, result.contacts, result.wall_contacts)
+        == rattlers.find(box, result.grains, result.contacts, result.wall_contacts)
   }
 
   // The simulation runs once, by the caller's own options.
@@ -195,7 +195,7 @@ pub fn pack(sizes: [F64], box: Container, edit rng: Rng, options: Options = Opti
     tolerance,
     contacts: grain_contacts,
     wall_contacts,
-    rattlers: rattlers.find(box, grains.size, grain_contacts, wall_contacts),
+    rattlers: rattlers.find(box, grains, grain_contacts, wall_contacts),
   }
 }
 

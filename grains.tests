@@ -176,7 +176,7 @@ fn expect_rattlers_listed(packing: Packing, box: Container) {
     grip = if is_sleeved { grip_along_axis(box, directions) } else { samples.grip(box, directions) }
     if grip > 1e-6 or (grip > 1e-9 and not is_listed) { continue }
 
-    // Play of a hundredth of the radius is loose, half of that is held, and between may be either.
+    // On the outer wall, a loose grain also has to get a hundredth of its radius away.
     if walls.any(contact => contact.wall is :outer) {
       Grain { center, radius } = packing.grains[at]
       nook = samples.Nook {
@@ -188,8 +188,7 @@ fn expect_rattlers_listed(packing: Packing, box: Container) {
         has_core: walls.any(contact => contact.wall is :core),
       }
 
-      least_play = radius / if is_listed { 200.0 } else { 100.0 }
-      if not nook.has_way_out(box, least_play) { continue }
+      if not nook.has_way_out(box, radius / 100.0, if is_listed { 1e-5 } else { 1e-9 }) { continue }
     }
 
     loose.push(at)

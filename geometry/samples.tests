@@ -94,9 +94,9 @@ pub fn grip(box: Container, directions: [Point]) -> F64 {
 // grain that it touches, and `ends` has the direction of each flat wall that it touches.
 pub data Nook { off_axis: Point, others: List<Point>, ends: List<Point>, has_core: Bool }
 
-// Says whether the grain could be this far away, and no nearer to any contact. If so, it can get
-// there in a straight line that's square to two of them, or along the wall.
-pub fn Nook.has_way_out(self, box: Container, distance: F64) -> Bool {
+// Says whether the grain could be this far away, and press into no contact by more than `slope`
+// times that. If so, it can get there in a straight line that's square to two, or along the wall.
+pub fn Nook.has_way_out(self, box: Container, distance: F64, slope: F64) -> Bool {
   axes = [vec3(1.0, 0.0, 0.0), vec3(0.0, 1.0, 0.0), vec3(0.0, 0.0, 1.0)]
   sides = @others + @ends + [@off_axis] + axes
   var moves = sides
@@ -104,7 +104,7 @@ pub fn Nook.has_way_out(self, box: Container, distance: F64) -> Bool {
     .map(way => way.scale(distance))
 
   // The moves along the wall that could be free are those that just graze another contact.
-  steps = 64
+  steps = 720
   for step in 0..steps {
     (from, to) = (tau * F64(step) / F64(steps), tau * F64(step + 1) / F64(steps))
     moves.push(@along_wall(from, distance))
@@ -125,7 +125,7 @@ pub fn Nook.has_way_out(self, box: Container, distance: F64) -> Bool {
   moves.any(move => {
     (box.z is not none or move.z.abs() <= 1e-9 * distance)
       and move.length() >= (1.0 - 1e-9) * distance
-      and @greatest_press(move) <= 1e-9 * distance
+      and @greatest_press(move) <= slope * distance
   })
 }
 
@@ -141,7 +141,7 @@ pub fn Nook.along_wall(self, angle: F64, distance: F64) -> Point {
 }
 
 // Returns the most that a move brings the grain nearer to any of its contacts.
-pub fn Nook.greatest_press(self, move: Point) -> F64 {
+fn Nook.greatest_press(self, move: Point) -> F64 {
   to_axis = press(@off_axis.scale(-1.0), vec3(move.x, move.y, 0.0))
   var greatest = if @has_core { to_axis.abs() } else { -to_axis }
   for other in @others { greatest = max(greatest, press(other, move)) }
