@@ -6,6 +6,7 @@ import random
 fn main() {
   many_balls_reach_their_target()
   a_jam_keeps_its_frame()
+  a_low_settling_speed_costs_a_fine_grid_nothing()
 }
 
 fn many_balls_reach_their_target() {
@@ -25,6 +26,25 @@ fn a_jam_keeps_its_frame() {
   check(gridded.rattlers == plain.rattlers, "the same loose grains")
 }
 
+fn a_low_settling_speed_costs_a_fine_grid_nothing() {
+  (sizes, box) = (List.filled(500, 1.0), Container.cuboid(10.0, 10.0, 10.0, :wraparound))
+  for (target_density, collisions) in [
+    (0.6305, 327_349),
+    (0.6308, 328_567),
+    (0.6311, 330_065),
+    (0.6314, 331_775),
+  ] {
+    options = Options { growth_speed: 0.1, settling_speed: 1e-6, target_density }
+    plain = timed_pack("no grid", sizes, box, options)
+    check(plain.collisions == collisions, "{collisions} collisions with no grid")
+
+    gridded = timed_pack("a fine grid", sizes, box, Options { ..options, grid_step: 1e-4 })
+    check(gridded.outcome is :reached_target, "the target")
+    check(gridded.collisions <= collisions * 3 / 2, "at most half as many collisions again")
+    check_on_grid(gridded, 1e-4)
+  }
+}
+
 // Packs with no step, and then with one that's this share of the smallest grain's diameter.
 fn pack_both(sizes: [F64], box: Container, options: Options, share: F64) -> (Packing, Packing) {
   plain = timed_pack("no grid", sizes, box, options)
@@ -32,14 +52,17 @@ fn pack_both(sizes: [F64], box: Container, options: Options, share: F64) -> (Pac
   gridded = timed_pack("a fine grid", sizes, box, Options { ..options, grid_step: step })
   check(gridded.density.is_near(plain.density, 0.001), "nearly the same density")
   check(gridded.collisions <= plain.collisions * 101 / 100, "hardly more collisions")
-  for grain in gridded.grains {
+  check_on_grid(gridded, step)
+  (plain, gridded)
+}
+
+fn check_on_grid(packing: Packing, step: F64) {
+  for grain in packing.grains {
     for axis in 0..3 {
       steps = grain.center.component(axis) / step
       check(steps.is_near(steps.round(), 1e-6), "every center on the grid")
     }
   }
-
-  (plain, gridded)
 }
 
 fn timed_pack(name: Str, sizes: [F64], box: Container, options: Options) -> Packing {
