@@ -918,6 +918,68 @@ test "a target in the thin gas is soon reached on a grid, however slow the speed
   expect 0 < extra_collisions < 500
 }
 
+// Adds a target that's reached just as the grains begin to settle. That's the worst for a grid,
+// since a run with none has then paid nothing for the settling speed.
+fn with_settling_target(sizes: [F64], box: Container, options: Options, seed: Int) -> Options {
+  halted = packed(sizes, box, Options { ..options, settling_speed: 1e-50 }, seed)
+  Options { ..options, target_density: (1.0 - 1e-9) * halted.density }
+}
+
+test "a fine grid takes about as long as none, however low the settling speed" (seed: u32) {
+  var rng = random.new(seed)
+  box = samples.random_container(each(samples.Kind.all), edit rng)
+  count = 2 + rng.below(14)
+  sizes = samples.random_sizes(edit rng, count)
+  speeds = Options {
+    growth_speed: [0.02, 0.1, 1.0][rng.below(3)],
+    settling_speed: [1e-3, 1e-6, 1e-9][rng.below(3)],
+  }
+
+  plain_options = with_settling_target(sizes, box, speeds, seed)
+  plain = packed(sizes, box, plain_options, seed)
+
+  // If the target is right by a jam, the run goes on to that jam, which can take ten more rounds.
+  options = Options {
+    ..plain_options,
+    grid_step: 0.99e-4 * smallest_diameter(plain),
+    collision_budget: plain.collisions * 3 / 2 + 5_000,
+  }
+
+  packing = packed(sizes, box, options, seed)
+  expect_rules_hold(packing, sizes, box, options)
+  expect packing.outcome != :out_of_budget
+}
+
+test "a fine grid soon reaches a target that has room to spare, at any settling speed" {
+  (sizes, box) = (List.filled(50, 1.0), Container.cuboid(1.0, 1.0, 1.0, each(:solid, :wraparound)))
+  speeds = Options { growth_speed: each(0.1, 1.0), settling_speed: each(1e-3, 1e-6, 1e-50) }
+  plain_options = with_settling_target(sizes, box, speeds, 1)
+  plain = packed(sizes, box, plain_options)
+  options = Options {
+    ..plain_options,
+    grid_step: 0.99e-4 * smallest_diameter(plain),
+    collision_budget: plain.collisions * 3 / 2,
+  }
+
+  packing = packed(sizes, box, options)
+  expect_rules_hold(packing, sizes, box, options)
+  expect packing.outcome == :reached_target
+}
+
+// Making that much room without settling would wedge some of these short of their target.
+test "a coarse grid's target near a jam is reached, even with very fast growth" {
+  (sizes, box) = (List.filled(30, 1.0), Container.cuboid(1.0, 1.0, 1.0, :wraparound))
+  (seed, fast) = (each(0..4), Options { growth_speed: 100.0, jam_gap: 1e-5 })
+  jammed = packed(sizes, box, fast, seed)
+  options = Options {
+    ..fast,
+    target_density: jammed.density - 0.01,
+    grid_step: 0.005 * smallest_diameter(jammed),
+  }
+
+  expect packed(sizes, box, options, seed).outcome == :reached_target
+}
+
 // The middle of the square is 0.005 from the nearest grid line.
 test "a target that only the grid puts out of reach isn't said to be reached" {
   box = Container.rectangle(10.01, 10.01, :solid)
