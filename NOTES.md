@@ -1,7 +1,7 @@
 # Notes
 
 ## Open questions about the spec
-- Should a run with a fine grid step give up early on a target that's within about 0.0005 of the jam's density? The ticket says that a fine step takes about as long as none. There the grains swell on toward the jam to make room for the grid, which took twice as long for 1,000 balls. Giving up sooner would say "stopped gaining" of grains that were still gaining, so rule 3 was kept.
+None.
 
 ## Rules that must always hold
 Each rule, here and below, holds in a dish or a cylinder as it does in a box.
@@ -18,7 +18,7 @@ Each rule, here and below, holds in a dish or a cylinder as it does in a box.
 
 ## Other rules
 - The growth speed is that of a grain of average volume, even if a few coarse grains then widen faster than the fine ones move.
-- That speed applies between a thin gas and a near jam. Below 5% full, the largest grain widens at a speed of at least 0.1. Near a jam the speed is at most `settling_speed`.
+- That speed applies between a thin gas and a near jam. Below 5% full, the largest grain widens at a speed of at least 0.1. Near a jam the speed is at most `settling_speed`, except while making room for a fine grid.
 - The package states the tolerance, which is a trillionth of the longest side. A round container's longest side is the greater of its diameter and its height, and the same goes for grains that are too fine.
 - The grains have stopped gaining when they hardly move between collisions, when the largest spans the container, or when growth is too slow to change a radius at all. A jam isn't confirmed by a pause in growth.
 - The largest grain spans a round container when it's as wide as the diameter, the ring's width or the height.
@@ -35,7 +35,8 @@ Each rule, here and below, holds in a dish or a cylinder as it does in a box.
 - A grain is near the outer wall all the way round when even the furthest part of that wall is within its contact gap. Its one contact gives the least gap.
 - A round container that's edited so that its x and y sides differ, or wrap around, is refused.
 - With a grid step, the grains swell just as they would with none. Each center then goes to the nearest grid point, and all the radii shrink by one factor, just enough to fit there. They're never made larger.
-- If that would miss a target that the grains had reached, they swell on until they fit the grid at the target's size, or jam, or the budget is spent. Those collisions are charged. A thin gas keeps its brisk speed meanwhile.
+- If that would miss a target that the grains had reached, they swell on until they fit the grid at the target's size, or jam, or the budget is spent. Those collisions are charged. A thin gas keeps its brisk speed meanwhile. They don't give up early on a target that's right by the jam.
+- If the grid could cost no more than a five-thousandth of the radii, as with any step under a ten-thousandth of the smallest diameter, they swell on at the growth speed. They slow to the settling speed only if they seem jammed, and a jam is judged at that speed.
 - A grid step is too coarse if it's over a fiftieth of the diameter that the smallest grain gets with no step. With no sizes, no step is too coarse.
 - Grains that spanned the container, and were then shrunk to fit a grid, have stopped gaining, or are out of budget if they used all of it.
 - Along a wraparound axis, a multiple of the step that's short of the side only by rounding counts as the side, and becomes 0.

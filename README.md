@@ -79,8 +79,8 @@ With `Options { grid_step: 0.01 }`, the centers are already round, whatever the 
 The grains swell as they would with no step. Then each center moves to the nearest grid point, and all the radii shrink just enough to fit. If that would miss your target, the grains first swell a little further, which counts toward your budget. Below, d is the diameter that the smallest grain gets with no step.
 
 - **A step over d / 50 is refused** as `:grid_step_too_coarse`. A small target or budget makes d small too. If a jam or the budget decides d, the refusal may come only after the run, which uses up random numbers.
-- **A step under d / 10,000** costs under 0.001 of density, and hardly any time. One of d / 50 can cost about a tenth of the density.
-- **A target that's nearer to a jam than that cost may be missed.** The run then goes on to the jam, and takes as long as one with no target.
+- **A step under d / 10,000** costs under 0.001 of density, and hardly any time, however low `settling_speed` is. The little room that it needs is made at `growth_speed`. A much coarser one's is made at the usual speeds, and one of d / 50 can cost about a tenth of the density.
+- **A target that's nearer to a jam than that cost may be missed.** The run then goes on to the jam, and can take as long as one with no target.
 - **To keep a jam's contacts, keep the step under a tenth of `contact_gap` times d,** or raise `contact_gap`. The grid opens gaps of up to a few steps, so with a coarser one most grains really are loose by that measure.
 
 ## What you get

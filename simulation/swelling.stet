@@ -25,6 +25,10 @@ const brisk_speed = 0.1
 // So it slows to the settling speed while they fly less than this many diameters at a time.
 const tight_flight = 1e-3
 
+// If a grid needs no more than this share of the scale as room, as any fine one does, the grains
+// make that room without settling. Hurrying through more could wedge them, and lose the target.
+const slight_room = 2e-4
+
 // The longest leash, as a share of the distance between grains. A long one makes for few rounds,
 // and a short one for few neighbors.
 const longest_leash = 0.3
@@ -121,9 +125,9 @@ pub fn swell(box: Container, sizes: [F64], rules: Rules, edit rng: Rng) -> Swoll
       return Swollen { bodies, scale, collisions, is_out_of_budget }
     }
 
-    is_settling = gauge.flew_less_than(max(tight_flight, rules.jam_gap), plan, report)
-    leash = gauge.next_leash(leash, report)
     if scale >= goal { gauge = beyond_goal }
+    is_settling = gauge.flew_less_than(gauge.settling_flight, plan, report)
+    leash = gauge.next_leash(leash, report)
   }
 }
 
@@ -180,6 +184,8 @@ type Gauge {
   // Growth is brisk up to the first scale, and ends at the last.
   brisk_scale: F64,
   last_scale: F64,
+  // The grains settle while they fly less than this many diameters at a time.
+  settling_flight: F64,
   longest_leash: F64,
   shortest_leash: F64,
   shortest_flight: F64,
@@ -207,6 +213,7 @@ fn Gauge.new(box: Container, sizes: [F64], rules: Rules) -> Gauge {
     mean_diameter: 2.0 * mean_radius,
     brisk_scale: min(dilute_scale, last_scale),
     last_scale,
+    settling_flight: max(tight_flight, rules.jam_gap),
     longest_leash: longest_leash * min(spacing, container.shortest_side(box)),
     shortest_leash: shortest_leash * container.longest_side(box),
     // If only a few grains jam, their flights are shorter than the average by up to this root.
@@ -220,7 +227,15 @@ fn Gauge.with_room_for_grid(self, box: Container, sizes: [F64]) -> Gauge {
   step = @rules.grid_step else return self
   room = grid.greatest_loss(box, sizes, step)
   last_scale = min(@last_scale + room, spanning_scale(box))
-  Gauge { ..self, brisk_scale: min(@brisk_scale + room, last_scale), last_scale }
+
+  // Slight room is made at full speed. Grains that seem jammed still settle before they're judged.
+  settling_flight = if room <= slight_room * @last_scale {
+    @rules.jam_gap
+  } else {
+    @settling_flight
+  }
+
+  Gauge { ..self, brisk_scale: min(@brisk_scale + room, last_scale), last_scale, settling_flight }
 }
 
 fn Gauge.plan(self, scale: F64, is_settling: Bool, leash: F64, collisions_left: Int) -> Plan {
