@@ -799,6 +799,46 @@ test "a grid step that's too coarse for the target is refused without a run" {
   expect rng.float() == unused.float()
 }
 
+// Returns the message of a request that's refused, and the limit that it gives.
+fn refusal(sizes: [F64], box: Container, options: Options, seed: Int) -> (Text, F64) {
+  _ = packed(sizes, box, options, seed) catch problem {
+    message: Text = "{problem}"
+    numbers = message.words().filter_map(word => word.trim_suffix(",").to_float())
+    expect numbers.size == 1
+    return (message, numbers[0])
+  }
+
+  panic("it wasn't refused")
+}
+
+test "a step that's too coarse for a jam is refused with the coarsest that would do" {
+  (sizes, box, seed) = (List.filled(4, 1.0), Container.rectangle(4.0, 4.0, :solid), each(0..5))
+  (message, limit) = refusal(sizes, box, Options { grid_step: 0.042 }, seed)
+  expect limit.is_near(0.04, 1e-5) and not message.contains("budget")
+  expect packed(sizes, box, Options { grid_step: limit }, seed) succeeds
+}
+
+test "a step that's refused without a run gets the limit for the largest that grains could be" {
+  (sizes, box) = (List.filled(4, 1.0), Container.rectangle(4.0, 4.0, :solid))
+  options = Options { grid_step: 0.05, collision_budget: each(0, 1_000_000) }
+  (message, limit) = refusal(sizes, box, options, 1)
+  expect limit.is_near(0.045135, 1e-6) and not message.contains("budget")
+
+  var rng = random.new(1), unused = random.new(1)
+  expect pack(sizes, box, edit rng, options) fails
+  expect rng.float() == unused.float()
+}
+
+test "a step that's too coarse because the budget ended the run is refused with that reason" {
+  (sizes, box) = (List.filled(100, 1.0), Container.rectangle(10.0, 10.0, :solid))
+  options = Options { collision_budget: 20, grid_step: 0.01 }
+  (message, limit) = refusal(sizes, box, options, 1)
+  expect limit.is_near(0.001627, 1e-6) and message.contains("budget ended the run")
+
+  packing = packed(sizes, box, Options { ..options, grid_step: limit })
+  expect packing.outcome == :out_of_budget and packing.collisions == 20
+}
+
 test "no sizes give an empty container on any grid" {
   packing = packed([], square, Options { grid_step: each(1e-50, 0.01, 1e50) })
   expect packing.grains.is_empty() and packing.density == 0.0
