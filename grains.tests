@@ -839,6 +839,30 @@ test "a step that's too coarse because the budget ended the run is refused with 
   expect packing.outcome == :out_of_budget and packing.collisions == 20
 }
 
+test "any refusal of a step leads to the coarsest that's allowed" (seed: u32) {
+  var rng = random.new(seed)
+  box = samples.random_container(each(samples.Kind.all), edit rng)
+  count = 1 + rng.below(15)
+  sizes = samples.random_sizes(edit rng, count)
+  options = random_options(edit rng)
+  plain = packed(sizes, box, options, seed)
+  allowed = smallest_diameter(plain) / 50.0
+
+  // The first refusal needs no run. If its limit is still too coarse, the second follows one.
+  (first_message, first_limit) = refusal(sizes, box, Options { ..options, grid_step: 1e50 }, seed)
+  expect first_limit >= allowed and not first_message.contains("budget")
+  var limit = first_limit
+  if first_limit > allowed {
+    (message, second_limit) = refusal(sizes, box, Options { ..options, grid_step: limit }, seed)
+    expect message.contains("budget") == (plain.outcome == :out_of_budget)
+    limit = second_limit
+  }
+
+  expect limit == allowed
+  expect packed(sizes, box, Options { ..options, grid_step: limit }, seed) succeeds
+  expect packed(sizes, box, Options { ..options, grid_step: limit.nextafter(1e50) }, seed) fails
+}
+
 test "no sizes give an empty container on any grid" {
   packing = packed([], square, Options { grid_step: each(1e-50, 0.01, 1e50) })
   expect packing.grains.is_empty() and packing.density == 0.0
