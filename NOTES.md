@@ -38,5 +38,6 @@ Each rule, here and below, holds in a dish or a cylinder as it does in a box.
 - If that would miss a target that the grains had reached, they swell on until they fit the grid at the target's size, or jam, or the budget is spent. Those collisions are charged. A thin gas keeps its brisk speed meanwhile. They don't give up early on a target that's right by the jam.
 - If the grid could cost no more than a five-thousandth of the radii, as with any step under a ten-thousandth of the smallest diameter, they swell on at the growth speed. They slow to the settling speed only if they seem jammed, and a jam is judged at that speed.
 - A grid step is too coarse if it's over a fiftieth of the diameter that the smallest grain gets with no step. With no sizes, no step is too coarse.
+- A refusal's limit is printed with every digit, so that it can be copied. One that needs no run allows for the target and the container, but not the budget. In a tiny container it can be under 1e-50, and then no step will do.
 - Grains that spanned the container, and were then shrunk to fit a grid, have stopped gaining, or are out of budget if they used all of it.
 - Along a wraparound axis, a multiple of the step that's short of the side only by rounding counts as the side, and becomes 0.

@@ -79,6 +79,7 @@ With `Options { grid_step: 0.01 }`, the centers are already round, whatever the 
 The grains swell as they would with no step. Then each center moves to the nearest grid point, and all the radii shrink just enough to fit. If that would miss your target, the grains first swell a little further, which counts toward your budget. Below, d is the diameter that the smallest grain gets with no step.
 
 - **A step over d / 50 is refused** as `:grid_step_too_coarse`. A small target or budget makes d small too. If a jam or the budget decides d, the refusal may come only after the run, which uses up random numbers.
+- **That problem gives the limit,** in its message and as a `StepLimit`'s `coarsest`. After a run, its `set_by` is `:stopped_gaining` or `:out_of_budget`, and the same request and seed is accepted with that step, unless it's under 1e-50. With no run, it's `:greatest_size`, and the limit is for the largest that the grains could become, so a run may need a finer step yet.
 - **A step under d / 10,000** costs under 0.001 of density, and hardly any time, however low `settling_speed` is. The little room that it needs is made at `growth_speed`. A much coarser one's is made at the usual speeds, and one of d / 50 can cost about a tenth of the density.
 - **A target that's nearer to a jam than that cost may be missed.** The run then goes on to the jam, and can take as long as one with no target.
 - **To keep a jam's contacts, keep the step under a tenth of `contact_gap` times d,** or raise `contact_gap`. The grid opens gaps of up to a few steps, so with a coarser one most grains really are loose by that measure.
@@ -108,7 +109,7 @@ On one core of a server, 1,000 equal balls reach a density of 0.6 in a second, a
 
 **It isn't proved that `:stopped_gaining` means a jam,** or that a packing is dense. A jam is judged by how little the grains move, so a run can occasionally stop just before they would have slipped free. On a grid, it's the grains before they were moved and shrunk that jammed, so those that you get may have room to spare.
 
-It's proved that a number that's out of range is refused, as is a core that isn't narrower than its container, or a round container that was edited to be oval or to wrap sideways. Any other request is refused only as `:grain_too_fine` or, if it has a grid step, as `:grid_step_too_coarse`. Which grains are too fine, which steps are too coarse, and that a problem names the right thing, are only tested. The compiler checks that `pack` reads no clock or anything else but its arguments.
+It's proved that a number that's out of range is refused, as is a core that isn't narrower than its container, or a round container that was edited to be oval or to wrap sideways. Any other request is refused only as `:grain_too_fine` or, if it has a grid step, as `:grid_step_too_coarse`. Which grains are too fine, which steps are too coarse, and that a problem names the right thing and gives the right limit, are only tested. The compiler checks that `pack` reads no clock or anything else but its arguments.
 
 **Checked on every call.** If one of these were false, `pack` would panic and not return the packing:
 - Every radius is above 0.

@@ -27,6 +27,8 @@ pub type Contact = contacts.Contact
 pub type WallContact = contacts.WallContact
 pub type Options = request.Options
 pub type Problem = request.Problem
+pub type StepLimit = request.StepLimit
+pub type LimitCause = request.LimitCause
 
 // A grain's center and radius. A disk's center has a z of 0.
 pub type Grain = Sphere
@@ -67,7 +69,7 @@ pub fn pack(sizes: [F64], box: Container, edit rng: Rng, options: Options = Opti
       and sizes.all(size => size.is_finite() and size > 0.0) {
     succeeds
       or fails :grain_too_fine(_)
-      or (options.grid_step is not none and fails :grid_step_too_coarse)
+      or (options.grid_step is not none and fails :grid_step_too_coarse(_))
   } else {
     fails
   }
@@ -161,12 +163,14 @@ pub fn pack(sizes: [F64], box: Container, edit rng: Rng, options: Options = Opti
 
   // A step that would be too coarse however large the grains grew is refused without a run.
   if options.grid_step is some(step) {
-    request.check_step(step, shares, swelling.greatest_scale(box, shares, rules))
+    request.check_step(step, shares, swelling.greatest_scale(box, shares, rules), :greatest_size)
   }
 
   var swollen = swelling.swell(box, shares, rules, edit rng)
   if options.grid_step is some(step) {
-    request.check_step(step, shares, swollen.scale)
+    // Grains that reached their goal have passed already, so only an early end is refused here.
+    cause: LimitCause = if swollen.is_out_of_budget { :out_of_budget } else { :stopped_gaining }
+    request.check_step(step, shares, swollen.scale, cause)
     swollen = put_on_grid(box, swollen, step, options.collision_budget)
   }
 

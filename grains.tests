@@ -788,24 +788,30 @@ test "a grid step is too coarse just above a fiftieth of the smallest grain, how
   limit = smallest_diameter(packed(sizes, square, options)) / 50.0
   expect packed(sizes, square, Options { ..options, grid_step: 0.999 * limit }) succeeds
   for grid_step in [1.001 * limit, 1.0, 1e50] {
-    expect packed(sizes, square, Options { ..options, grid_step }) fails :grid_step_too_coarse
+    expect packed(sizes, square, Options { ..options, grid_step }) fails :grid_step_too_coarse(_)
   }
 }
 
 test "a grid step that's too coarse for the target is refused without a run" {
   var rng = random.new(1), unused = random.new(1)
   options = Options { target_density: 0.01, grid_step: 0.01 }
-  expect pack([1.0], square, edit rng, options) fails :grid_step_too_coarse
+  expect pack([1.0], square, edit rng, options) fails :grid_step_too_coarse(_)
   expect rng.float() == unused.float()
 }
 
-// Returns the message of a request that's refused, and the limit that it gives.
-fn refusal(sizes: [F64], box: Container, options: Options, seed: Int) -> (Text, F64) {
+// Returns the limit that a request's step is refused with. The message has to say the same.
+fn refusal(sizes: [F64], box: Container, options: Options, seed: Int) -> StepLimit {
   _ = packed(sizes, box, options, seed) catch problem {
+    :grid_step_too_coarse(limit) = problem else panic("it was refused for something else")
     message: Text = "{problem}"
-    numbers = message.words().filter_map(word => word.trim_suffix(",").to_float())
-    expect numbers.size == 1
-    return (message, numbers[0])
+    expect message.words().filter_map(word => word.trim_suffix(",").to_float()) == [limit.coarsest]
+    expect if limit.set_by is :out_of_budget {
+      message.contains("budget ended the run")
+    } else {
+      not message.contains("budget")
+    }
+
+    return limit
   }
 
   panic("it wasn't refused")
@@ -813,16 +819,16 @@ fn refusal(sizes: [F64], box: Container, options: Options, seed: Int) -> (Text, 
 
 test "a step that's too coarse for a jam is refused with the coarsest that would do" {
   (sizes, box, seed) = (List.filled(4, 1.0), Container.rectangle(4.0, 4.0, :solid), each(0..5))
-  (message, limit) = refusal(sizes, box, Options { grid_step: 0.042 }, seed)
-  expect limit.is_near(0.04, 1e-5) and not message.contains("budget")
-  expect packed(sizes, box, Options { grid_step: limit }, seed) succeeds
+  limit = refusal(sizes, box, Options { grid_step: 0.042 }, seed)
+  expect limit.coarsest.is_near(0.04, 1e-5) and limit.set_by == :stopped_gaining
+  expect packed(sizes, box, Options { grid_step: limit.coarsest }, seed) succeeds
 }
 
 test "a step that's refused without a run gets the limit for the largest that grains could be" {
   (sizes, box) = (List.filled(4, 1.0), Container.rectangle(4.0, 4.0, :solid))
   options = Options { grid_step: 0.05, collision_budget: each(0, 1_000_000) }
-  (message, limit) = refusal(sizes, box, options, 1)
-  expect limit.is_near(0.045135, 1e-6) and not message.contains("budget")
+  limit = refusal(sizes, box, options, 1)
+  expect limit.coarsest.is_near(0.045135, 1e-6) and limit.set_by == :greatest_size
 
   var rng = random.new(1), unused = random.new(1)
   expect pack(sizes, box, edit rng, options) fails
@@ -832,10 +838,10 @@ test "a step that's refused without a run gets the limit for the largest that gr
 test "a step that's too coarse because the budget ended the run is refused with that reason" {
   (sizes, box) = (List.filled(100, 1.0), Container.rectangle(10.0, 10.0, :solid))
   options = Options { collision_budget: 20, grid_step: 0.01 }
-  (message, limit) = refusal(sizes, box, options, 1)
-  expect limit.is_near(0.001627, 1e-6) and message.contains("budget ended the run")
+  limit = refusal(sizes, box, options, 1)
+  expect limit.coarsest.is_near(0.001627, 1e-6) and limit.set_by == :out_of_budget
 
-  packing = packed(sizes, box, Options { ..options, grid_step: limit })
+  packing = packed(sizes, box, Options { ..options, grid_step: limit.coarsest })
   expect packing.outcome == :out_of_budget and packing.collisions == 20
 }
 
@@ -849,18 +855,26 @@ test "any refusal of a step leads to the coarsest that's allowed" (seed: u32) {
   allowed = smallest_diameter(plain) / 50.0
 
   // The first refusal needs no run. If its limit is still too coarse, the second follows one.
-  (first_message, first_limit) = refusal(sizes, box, Options { ..options, grid_step: 1e50 }, seed)
-  expect first_limit >= allowed and not first_message.contains("budget")
-  var limit = first_limit
-  if first_limit > allowed {
-    (message, second_limit) = refusal(sizes, box, Options { ..options, grid_step: limit }, seed)
-    expect message.contains("budget") == (plain.outcome == :out_of_budget)
-    limit = second_limit
+  var limit = refusal(sizes, box, Options { ..options, grid_step: 1e50 }, seed)
+  expect limit.set_by == :greatest_size
+  if limit.coarsest > allowed {
+    limit = refusal(sizes, box, Options { ..options, grid_step: limit.coarsest }, seed)
+    expect limit.set_by.name == plain.outcome.name
   }
 
-  expect limit == allowed
-  expect packed(sizes, box, Options { ..options, grid_step: limit }, seed) succeeds
-  expect packed(sizes, box, Options { ..options, grid_step: limit.nextafter(1e50) }, seed) fails
+  expect limit.coarsest == allowed
+  expect packed(sizes, box, Options { ..options, grid_step: allowed }, seed) succeeds
+  expect packed(sizes, box, Options { ..options, grid_step: allowed.nextafter(1e50) }, seed) fails
+}
+
+test "a limit that's below the range of steps is given as it is" {
+  limit = refusal(
+    [1.0, 1.0],
+    Container.rectangle(1e-47, 1e-47, :solid),
+    Options { collision_budget: 0, grid_step: 2e-50 },
+    1,
+  )
+  expect 0.0 < limit.coarsest < 1e-50 and limit.set_by == :out_of_budget
 }
 
 test "no sizes give an empty container on any grid" {

@@ -50,7 +50,18 @@ pub type Problem =
   | bad_jam_gap
   | bad_contact_gap
   | bad_grid_step
-  | grid_step_too_coarse
+  | grid_step_too_coarse(StepLimit)
+
+// The coarsest grid step that the smallest grain's diameter allows, and what set that diameter.
+pub data StepLimit { coarsest: F64, set_by: LimitCause }
+
+pub type LimitCause =
+  // There was no run. This is the largest that the grains could become, and they may end smaller.
+  | greatest_size
+  // The grains stopped gaining, or the budget ended the run. The same request and seed, with the
+  // coarsest step, is accepted.
+  | stopped_gaining
+  | out_of_budget
 
 Problem is Shown {
   fn text(self) -> Text {
@@ -67,7 +78,16 @@ Problem is Shown {
       :bad_jam_gap => "jam_gap has to be above 0 and below 1"
       :bad_contact_gap => "contact_gap has to be from 0 to 1"
       :bad_grid_step => "grid_step has to be from 1e-50 to 1e50"
-      :grid_step_too_coarse => "grid_step would be over a fiftieth of the smallest grain's diameter"
+      :grid_step_too_coarse(StepLimit { coarsest, set_by }) => {
+        // Every digit is printed, since a limit that was rounded up would be refused too.
+        when = match set_by {
+          :greatest_size => "at the largest that it could become"
+          :stopped_gaining => "when the grains stopped gaining"
+          :out_of_budget => "when the collision budget ended the run"
+        }
+
+        "grid_step can't be over {coarsest}, a fiftieth of the smallest grain's diameter {when}"
+      }
     }
   }
 }
@@ -126,7 +146,8 @@ pub fn shares_of_largest(sizes: [F64], box: Container) -> List<F64> fails Proble
 }
 
 // Refuses a grid step that's too coarse for grains with the radii `shares[i] * scale`.
-pub fn check_step(step: F64, shares: [F64], scale: F64) fails Problem {
+pub fn check_step(step: F64, shares: [F64], scale: F64, set_by: LimitCause) fails Problem {
   smallest = shares.min() else return
-  if step > 2.0 * smallest * scale / fewest_steps_across { fail :grid_step_too_coarse }
+  coarsest = 2.0 * smallest * scale / fewest_steps_across
+  if step > coarsest { fail :grid_step_too_coarse(StepLimit { coarsest, set_by }) }
 }

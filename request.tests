@@ -12,7 +12,10 @@ test "a problem names what's wrong" {
     (Problem.bad_jam_gap, "jam_gap "),
     (Problem.bad_contact_gap, "contact_gap "),
     (Problem.bad_grid_step, "grid_step "),
-    (Problem.grid_step_too_coarse, "grid_step "),
+    (
+      Problem.grid_step_too_coarse(StepLimit { coarsest: 0.5, set_by: :greatest_size }),
+      "grid_step ",
+    ),
   )
 
   expect "{problem}".starts_with(subject)
