@@ -930,6 +930,13 @@ test "a thin gas is on the grid, whether it reaches its target or runs out of bu
   expect short.outcome == :out_of_budget and short.collisions == 20
 }
 
+test "a center goes to the grid point across a wraparound wall, if that's the nearest" {
+  (seed, at, x, y) = each((16, 57, 0.0, 0.85), (42, 91, 3.92, 0.0))
+  box = Container.rectangle(10.004, 10.004, :wraparound)
+  center = packed(List.filled(100, 1.0), box, Options { grid_step: 0.01 }, seed).grains[at].center
+  expect center.x.is_near(x, 1e-5) and center.y.is_near(y, 1e-5)
+}
+
 test "a cylinder's grid is counted from the origin, and not from its axis" {
   sizes = List.filled(40, 1.0) + List.filled(10, 2.0)
   box = Container.cylinder(100.0, 50.0, :wraparound, core: 20.0)
