@@ -1,4 +1,6 @@
+import random
 import vectors { vec3 }
+import ../geometry/samples
 
 fn disk(x: F64, y: F64, size: F64 = 1.0) -> Body {
   Body { center: vec3(x, y, 0.0), velocity: vec3(0.0, 0.0, 0.0), size }
@@ -22,6 +24,30 @@ test "a coordinate stays short of a wraparound side" {
   )
 
   expect nearest_multiple(Side { length, walls: :wraparound }, position, step) == expected
+}
+
+// The grid is only a few steps across, so that many centers are in the last cell by a wall.
+test "no grid point is nearer than the one that a center goes to, in any copy of the box" (
+  seed: u32,
+) {
+  var rng = random.new(seed)
+  box = samples.random_container(each(samples.Kind.all), edit rng)
+  step = container.longest_side(box) / (1.0 + 4.0 * rng.float())
+  from = samples.random_place(box, edit rng)
+  to = snap(box, [Body { ..disk(0.0, 0.0), center: from }], 0.0, step).bodies[0].center
+  for axis in 0..box.dimensions() {
+    (side, position) = (box.side(axis), from.component(axis))
+    moved = distance_along(side, position, to.component(axis))
+    for count in 0..=5 {
+      line = F64(count) * step
+      if line < side.length { expect moved <= distance_along(side, position, line) + 1e-12 }
+    }
+  }
+}
+
+fn distance_along(side: Side, from: F64, to: F64) -> F64 {
+  apart = (to - from).abs()
+  if side.walls is :solid { apart } else { min(apart, side.length - apart) }
 }
 
 test "grains shrink just enough to clear each other, even across a wrapped edge" {
