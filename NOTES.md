@@ -34,7 +34,7 @@ Each rule, here and below, holds in a dish or a cylinder as it does in a box.
 - A grain that can slide along its contacts is loose. A near contact counts as touching, so any move that narrows its gap presses into it.
 - A grain is near the outer wall all the way round when even the furthest part of that wall is within its contact gap. Its one contact gives the least gap.
 - A round container that's edited so that its x and y sides differ, or wrap around, is refused.
-- With a grid step, the grains swell just as they would with none. Each center then goes to the nearest grid point, and all the radii shrink by one factor, just enough to fit there. They're never made larger.
+- With a grid step, the grains swell just as they would with none. Each center then goes to the nearest grid point, even across a wraparound wall, and all the radii shrink by one factor, just enough to fit there. They're never made larger.
 - If that would miss a target that the grains had reached, they swell on until they fit the grid at the target's size, or jam, or the budget is spent. Those collisions are charged. A thin gas keeps its brisk speed meanwhile. They don't give up early on a target that's right by the jam.
 - If the grid could cost no more than a five-thousandth of the radii, as with any step under a ten-thousandth of the smallest diameter, they swell on at the growth speed. They slow to the settling speed only if they seem jammed, and a jam is judged at that speed.
 - A grid step is too coarse if it's over a fiftieth of the diameter that the smallest grain gets with no step. With no sizes, no step is too coarse.

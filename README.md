@@ -76,7 +76,7 @@ fn main() {
 ## Centers on a grid
 With `Options { grid_step: 0.01 }`, the centers are already round, whatever the outcome. The radii, density, contacts and rattlers are those of the grains where they're returned. The sides and the radii needn't be multiples of the step. Along a wraparound axis, a coordinate is at least 0 and less than the side.
 
-The grains swell as they would with no step. Then each center moves to the nearest grid point, and all the radii shrink just enough to fit. If that would miss your target, the grains first swell a little further, which counts toward your budget. Below, d is the diameter that the smallest grain gets with no step.
+The grains swell as they would with no step. Then each center moves to the nearest grid point, even across a wraparound wall, and all the radii shrink just enough to fit. If that would miss your target, the grains first swell a little further, which counts toward your budget. Below, d is the diameter that the smallest grain gets with no step.
 
 - **A step over d / 50 is refused** as `:grid_step_too_coarse`. A small target or budget makes d small too. If a jam or the budget decides d, the refusal may come only after the run, which uses up random numbers.
 - **That problem gives the limit,** in its message and as a `StepLimit`'s `coarsest`. After a run, its `set_by` is `:stopped_gaining` or `:out_of_budget`, and the same request and seed is accepted with that step, unless it's under 1e-50. With no run, it's `:greatest_size`, and the limit is for the largest that the grains could become, so a run may need a finer step yet.

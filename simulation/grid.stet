@@ -47,13 +47,15 @@ pub fn greatest_loss(box: Container, sizes: [F64], step: F64) -> F64 {
   step * F64(box.dimensions()).sqrt() / 2.0 / smallest
 }
 
-// A multiple at a wraparound wall or beyond it gives way to 0, which is at least as near.
+// A wraparound wall is the grid line at 0. A multiple gives way to it if it's at that wall or
+// beyond it, or if the wall is nearer.
 fn nearest_multiple(side: Side, position: F64, step: F64) -> F64 {
   claim is_grid_line(side, result, step)
 
   multiple = (position / step).round() * step
   is_at_end = multiple >= side.length or side.length - multiple < rounding_in_sides * side.length
-  if side.walls is :wraparound and is_at_end { 0.0 } else { multiple }
+  is_wall_nearer = side.length - position < position - multiple
+  if side.walls is :wraparound and (is_at_end or is_wall_nearer) { 0.0 } else { multiple }
 }
 
 // Returns the greatest scale, up to the given one, at which the grains fit. They may use half of
