@@ -62,7 +62,7 @@ fn main() {
 | Option | Default | Meaning |
 |-|-|-|
 | `growth_speed` | 0.01 | How fast an average grain widens, as a share of the speed at which grains move. Slower is denser, and lets equal grains crystallize. |
-| `settling_speed` | 0.001 | Growth slows to this near a jam, so that the contacts become firm. Raise it if you only need positions, and don't mind a rare run that stops short of a jam. |
+| `settling_speed` | 0.001 | Growth slows to this near a jam, so that the contacts become firm. Raise it if you only need positions, and don't mind a rare early stop, as below. |
 | `target_density` | none | Stop when the grains fill this fraction of the open space. With none, go on until they jam. |
 | `collision_budget` | no limit | The most collisions to work out, counting those with walls. |
 | `jam_gap` | 1e-8 | The grains have jammed when they move less than this share of a diameter between collisions. |
@@ -70,6 +70,8 @@ fn main() {
 | `grid_step` | none | Every coordinate of every center is a whole multiple of this length, counted from the origin. It can be up to a fiftieth of the diameter that the smallest grain gets with no step. |
 
 **With a wide mix of sizes, lower `growth_speed`.** A grain that's 100 times as wide as the average one, by volume, widens 100 times as fast. Keep the largest grain's speed to about 0.1 for an even mix. Above 1, it heaps the fine grains up around itself, and the run can take far longer than a slower one.
+
+**With a high `settling_speed`, a rare run stops gaining short of a jam.** That can lose a few hundredths of density, or a target that was within reach. A finer `jam_gap`, such as 1e-14, guards against it. Seven disks in a solid square, with seed 5208 and both speeds at 1, stop at 0.611, and with that gap go on to 0.635. It has been seen at a settling speed of 0.1 too.
 
 `pack` fails with a `Problem` that names any number that's out of range. Floats set two limits: sides, diameters, heights, speeds and the grid step are from 1e-50 to 1e50, and every grain has to be able to grow to a billionth of the longest side. A core also has to be narrower than its container, or it's a `:bad_core`.
 

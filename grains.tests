@@ -526,6 +526,24 @@ test "a jam leaves gaps of about the jam gap" {
   expect jam_gap < 1.0 - packing.largest_radius / 0.25 < 4.0 * jam_gap
 }
 
+test "a high settling speed can stop short of a jam, and a finer jam gap goes on" {
+  (sizes, options) = (List.filled(7, 1.0), Options { growth_speed: 1.0, settling_speed: 1.0 })
+  early = packed(sizes, square, options, 5208)
+  expect early.outcome == :stopped_gaining and early.density.is_near(0.611, 0.001)
+  expect packed(sizes, square, Options { ..options, jam_gap: 1e-14 }, 5208).density
+    .is_near(0.635, 0.001)
+}
+
+test "such an early stop can lose a target, and a finer jam gap reaches it" {
+  sizes = List.filled(8, 10.0) + List.filled(80, 1.0)
+  box = Container { ..square, x: Side { length: 1.0, walls: :wraparound } }
+  options = Options { growth_speed: 1.0, settling_speed: 0.1, target_density: 0.78 }
+  early = packed(sizes, box, options, 3_000_660)
+  expect early.outcome == :stopped_gaining and early.density.is_near(0.767947, 1e-5)
+  expect packed(sizes, box, Options { ..options, jam_gap: 1e-14 }, 3_000_660).outcome
+    == :reached_target
+}
+
 // Such a grain used to hit its wall at time 0, so that a budget of 0 left every radius at 0.
 test "a random number of exactly 0 doesn't start a grain on a wall" {
   seed = -0x3C6E_F372_FE94_F82A

@@ -20,6 +20,7 @@ pub data Options {
   growth_speed: F64 = 0.01,
   // Growth slows to this speed when the grains are nearly jammed, so that they settle into firm
   // contact. Most of a run to a jam is spent here. A higher one is quicker, and leaves more loose.
+  // It can also stop a rare run short of a jam, which a finer jam_gap guards against.
   settling_speed: F64 = 0.001,
   // Growth stops when the grains fill this fraction of the open space. With none, it goes on until
   // they jam.
