@@ -11,7 +11,7 @@ Each rule, here and below, holds in a dish or a cylinder as it does in a box.
 3. The outcome is true. "Reached the target" means that the density is at least my target, a run that my budget cut short never says that it stopped gaining, and I'm never charged more collisions than my budget.
 4. The density is the fraction of the open space that the returned grains fill. That leaves out a core.
 5. Every near contact is listed once, and nothing else is.
-6. A grain is called loose exactly when its near contacts leave it a way to move. The outer wall's curve counts, and on that wall, play of under a hundredth of the radius is none. A grain that's near it all the way round can move only along the axis. Otherwise a grain that can slide a fiftieth of its radius is never called held.
+6. A grain is called loose exactly when its near contacts leave it a way to move. The outer wall's curve counts, and on that wall, play of under a hundredth of the radius is none. A grain that's near that wall all the way round can move only along the axis. One that can slide a fiftieth of its radius without pressing into a near contact is never called held.
 7. The same request with the same random numbers gives the same packing.
 8. With a grid step, every center is on the grid, whatever the outcome. The rules above hold of the grains as they're returned, on the grid.
 9. A request with no grid step gives the grains, contacts, outcome and collisions that it always has for the same seed. In a box, it gives the same loose grains too.

@@ -82,7 +82,7 @@ The grains swell as they would with no step. Then each center moves to the neare
 
 - **A step over d / 50 is refused** as `:grid_step_too_coarse`. A small target or budget makes d small too. If a jam or the budget decides d, the refusal may come only after the run, which uses up random numbers.
 - **That problem gives the limit,** in its message and as a `StepLimit`'s `coarsest`. After a run, its `set_by` is `:stopped_gaining` or `:out_of_budget`, and the same request and seed is accepted with that step, unless it's under 1e-50. With no run, it's `:greatest_size`, and the limit is for the largest that the grains could become, so a run may need a finer step yet.
-- **A step under d / 10,000** costs under 0.001 of density, and hardly any time, however low `settling_speed` is. The little room that it needs is made at `growth_speed`. A much coarser one's is made at the usual speeds, and one of d / 50 can cost about a tenth of the density.
+- **A step under d / 10,000** costs under 0.001 of density, and hardly any time, however low `settling_speed` is. The little room that it needs is made at `growth_speed`. A coarser step's room may be made at `settling_speed`, and a step of d / 50 can cost about a tenth of the density.
 - **A target that's nearer to a jam than that cost may be missed.** The run then goes on to the jam, and can take as long as one with no target.
 - **To keep a jam's contacts, keep the step under a tenth of `contact_gap` times d,** or raise `contact_gap`. The grid opens gaps of up to a few steps, so with a coarser one most grains really are loose by that measure.
 

@@ -1,4 +1,5 @@
 # Reviews
+Both of these are closed. Their bugs are fixed, and README.md and NOTES.md give the owner's answers.
 
 ## 2027-01-09, of 6ce89c6
 One minor bug, which costs only time. No wrong packing, panic or hang was found. Below, the seed is 1, grains are equal, options are the defaults unless given, and "the cube" is `Container.cuboid(10.0, 10.0, 10.0, :wraparound)`. d is the smallest grain's diameter with no step.
