@@ -58,6 +58,9 @@ test "a disk is held unless half its rim is bare" (seed: u32) {
   angles = List.filled_by(count, _ => tau * rng.float())
   around = angles.sorted() + [(angles.min() else 0.0) + tau]
   is_half_bare = List.filled_by(count, at => around[at + 1] - around[at]).any(arc => arc >= pi)
+
+  // A disk that escapes by pressing under a millionth of its move may be called either.
+  if not is_half_bare and samples.grip(flat, angles.map(at_angle)) <= 1e-6 { return }
   expect is_hemmed_in(flat, angles.map(at_angle)) == not is_half_bare
 }
 
