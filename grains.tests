@@ -1091,3 +1091,74 @@ test "a target that only the grid puts out of reach isn't said to be reached" {
   options = Options { ..plain_options, grid_step: 0.01 }
   _ = packed_on_grid([1.0], box, options, :stopped_gaining, 5.0)
 }
+
+fn is_at(grain: Grain, x: F64, y: F64, z: F64) -> Bool {
+  (grain.center - vec3(x, y, z)).length() < 1e-5
+}
+
+test "a seed gives the packing that it always has on a grid, even if making room spends the budget" {
+  (sizes, box) = (List.filled(100, 1.0), Container.cuboid(10.0, 10.0, 10.0, :solid))
+  plain = packed(sizes, box, Options { target_density: 0.45 })
+  expect plain.outcome == :reached_target and plain.collisions == 37_843
+  expect plain.largest_radius.is_near(1.024176, 1e-5)
+
+  options = Options { target_density: 0.45, grid_step: 0.02 }
+  gridded = packed(sizes, box, options)
+  expect gridded.outcome == :reached_target and gridded.collisions == 39_786
+  expect is_at(gridded.grains[0], 7.34, 8.9, 7.44)
+
+  short = packed(sizes, box, Options { ..options, collision_budget: 38_000 })
+  expect short.outcome == :out_of_budget and short.density.is_near(0.442596, 1e-5)
+  expect is_at(short.grains[0], 7.66, 8.88, 7.2)
+}
+
+test "a seed gives the packing that it always has on a grid around a core" {
+  sizes = List.filled(10, 2.0) + List.filled(40, 1.0)
+  box = Container.cylinder(10.0, 10.0, :wraparound, core: 2.0)
+  packing = packed(sizes, box, Options { target_density: 0.5, grid_step: 0.01 })
+  expect packing.outcome == :reached_target and packing.collisions == 20_077
+  expect packing.largest_radius.is_near(1.817121, 1e-5)
+  expect is_at(packing.grains[0], 5.53, 7.9, 7.92)
+}
+
+test "two disks in a wraparound square meet on four sides, and hold each other" {
+  packing = jammed_equal(2, Container.rectangle(10.0, 10.0, :wraparound), 1, 3.535534, 0.785398)
+  expect packing.contacts.map(contact => (contact.first, contact.second)) == List.filled(4, (0, 1))
+  expect packing.rattlers == []
+}
+
+test "two balls jam in opposite corners of a cylinder, and its curve holds them" {
+  packing = jammed_equal(2, Container.cylinder(10.0, 10.0, :solid), 1, 2.928932, 0.268013)
+  expect packing.contacts.size == 1 and packing.wall_contacts.size == 4
+  expect packing.rattlers == []
+}
+
+test "seven disks jam round the wall of a dish, and an eighth rattles inside them" {
+  packing = jammed_equal(8, Container.dish(10.0), 1, 1.512967, 0.732502)
+  expect packing.contacts.size == 7 and packing.wall_contacts.size == 7
+  expect packing.rattlers.size == 1
+}
+
+fn problem_with(sizes: [F64], box: Container, options: Options, seed: Int = 1) -> Problem {
+  _ = packed(sizes, box, options, seed) catch problem { return problem }
+  panic("it wasn't refused")
+}
+
+test "a request with several things wrong gets just the first problem" {
+  (size, core, growth_speed, message) = each<(F64, F64?, F64, Text)>(
+    (-1.0, 12.0, 0.0, "the core has to be from 1e-50 to 1e50, and narrower than its container"),
+    (-1.0, none, 0.0, "growth_speed has to be from 1e-50 to 1e50"),
+    (-1.0, none, 0.01, "sizes[1] has to be finite and above 0"),
+    (1e-10, none, 0.01, "sizes[1] would be under a billionth of the box's longest side"),
+  )
+
+  options = Options { growth_speed, grid_step: 5.0 }
+  expect "{problem_with([1.0, size], Container.dish(10.0, core), options)}" == message
+}
+
+test "a step that's too coarse for a ring's width is refused without a run" {
+  problem = problem_with([2.0, 1.0], Container.dish(10.0, core: 6.0), Options { grid_step: 0.03 })
+  expect "{problem}"
+    == "grid_step can't be over 0.02, a fiftieth of the smallest grain's diameter "
+      + "at the largest that it could become"
+}

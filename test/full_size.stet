@@ -14,6 +14,7 @@ fn main() {
   concrete_fills_a_test_cylinder()
   equal_balls_jam_in_an_endless_column()
   a_thin_gas_stays_even_in_a_dish()
+  a_long_tube_needs_a_low_settling_speed()
 }
 
 fn equal_balls_reach_random_close_packing() {
@@ -121,6 +122,25 @@ fn a_thin_gas_stays_even_in_a_dish() {
 
   count = packing.grains.count(grain => (grain.center.x - 5.0).hypot(grain.center.y - 5.0) < 2.5)
   check(2_300 <= count <= 2_700, "a quarter of the disks in a quarter of the dish")
+}
+
+// README.md gives this limit.
+fn a_long_tube_needs_a_low_settling_speed() {
+  (sizes, box) = (List.filled(1_000, 1.0), Container.cylinder(1.5, 866.0, :solid))
+  options = Options { growth_speed: 0.1, target_density: 0.335 }
+  hasty = Options { ..options, settling_speed: 0.01 }
+  early = timed_pack("a long tube", sizes, box, hasty)
+  check(
+    early.outcome is :stopped_gaining and early.density.is_near(0.328410, 1e-5),
+    "an early stop",
+  )
+  check(early.rattlers.size == 585, "585 loose")
+
+  finer = timed_pack("a finer jam gap", sizes, box, Options { ..hasty, jam_gap: 1e-14 })
+  check(finer.outcome is :stopped_gaining and finer.density.is_near(0.328410, 1e-5), "no gain")
+
+  slower = timed_pack("a lower settling speed", sizes, box, options)
+  check(slower.outcome is :reached_target, "the target")
 }
 
 fn timed_pack(name: Str, sizes: [F64], box: Container, options: Options) -> Packing {

@@ -42,6 +42,7 @@ fn a_low_settling_speed_costs_a_fine_grid_nothing() {
     check(gridded.outcome is :reached_target, "the target")
     check(gridded.collisions <= collisions * 3 / 2, "at most half as many collisions again")
     check_on_grid(gridded, 1e-4)
+    if target_density == 0.6311 { check(gridded.collisions == 330_757, "330,757 collisions") }
   }
 }
 
