@@ -15,7 +15,7 @@ import ./geometry/container
 import ./geometry/pairs { Sphere }
 import ./request
 import ./simulation/grid
-import ./simulation/swelling { Rules, Swollen }
+import ./simulation/swelling { Rules, Run }
 
 pub type Container = container.Container
 pub type Shape = container.Shape
@@ -117,12 +117,9 @@ pub fn pack(sizes: [F64], box: Container, edit rng: Rng, options: Options = Opti
       == (options.target_density is some(target) and result.density >= target)
   }
 
-  claim if succeeds and result.outcome is :out_of_budget {
-    result.collisions == options.collision_budget
-  }
-
-  // A run that used its whole budget has only stopped gaining if no grain could grow anyway.
-  claim if succeeds and result.outcome is :stopped_gaining and not sizes.is_empty() {
+  // A run that's short of its target is out of budget just when it used all of it, and its grains
+  // could have grown.
+  claim if succeeds and result.outcome is not :reached_target {
     width = if box.shape is :round(some(core)) {
       (box.x.length - core) / 2.0
     } else {
@@ -130,7 +127,9 @@ pub fn pack(sizes: [F64], box: Container, edit rng: Rng, options: Options = Opti
     }
 
     narrowest = min(width, box.z?.length else F64.infinity())
-    result.collisions < options.collision_budget or result.largest_radius >= narrowest / 2.0
+    could_grow = not (sizes.is_empty() or result.largest_radius >= narrowest / 2.0)
+    (result.outcome is :out_of_budget)
+      == (result.collisions == options.collision_budget and could_grow)
   }
 
   claim if succeeds { 0 <= result.collisions <= options.collision_budget }
@@ -153,8 +152,13 @@ pub fn pack(sizes: [F64], box: Container, edit rng: Rng, options: Options = Opti
       and identical(rules.settling_speed, options.settling_speed)
       and identical(rules.target_density, options.target_density)
       and identical(rules.jam_gap, options.jam_gap)
-      and identical(rules.grid_step, options.grid_step)
       and rules.collision_budget == options.collision_budget
+  }
+
+  claim before grid.make_room(_, _, step, run) {
+    identical(some(step), options.grid_step)
+      and last swelling.swell returned swollen
+      and identical(run, swollen)
   }
 
   request.check(box, options)
@@ -166,17 +170,23 @@ pub fn pack(sizes: [F64], box: Container, edit rng: Rng, options: Options = Opti
     request.check_step(step, shares, swelling.greatest_scale(box, shares, rules), :greatest_size)
   }
 
-  var swollen = swelling.swell(box, shares, rules, edit rng)
+  var run = swelling.swell(box, shares, rules, edit rng)
   if options.grid_step is some(step) {
-    // Grains that reached their goal have passed already, so only an early end is refused here.
-    cause: LimitCause = if swollen.is_out_of_budget { :out_of_budget } else { :stopped_gaining }
-    request.check_step(step, shares, swollen.scale, cause)
-    swollen = put_on_grid(box, swollen, step, options.collision_budget)
+    // Grains that grew as large as they could have passed already, so this refuses an early end.
+    cause: LimitCause = if is_out_of_budget(box, run, options) {
+      :out_of_budget
+    } else {
+      :stopped_gaining
+    }
+
+    request.check_step(step, shares, run.scale, cause)
+    grid.make_room(box, shares, step, edit run)
+    grid.move_grains(box, step, edit run)
   }
 
   grains = List.filled_by(shares.size, at => Grain {
-    center: swollen.bodies[at].center,
-    radius: shares[at] * swollen.scale,
+    center: run.bodies[at].center,
+    radius: shares[at] * run.scale,
   })
 
   if not grains.all(grain => grain.radius > 0.0) {
@@ -187,15 +197,15 @@ pub fn pack(sizes: [F64], box: Container, edit rng: Rng, options: Options = Opti
   if not clearance.fits(box, grains, tolerance) { panic("the simulation left grains overlapping") }
 
   filled = density.of_grains(box, grains)
-  outcome = outcome_of(filled, options.target_density, swollen.is_out_of_budget)
+  outcome = outcome_of(box, run, filled, options)
   grain_contacts = contacts.between_grains(box, grains, options.contact_gap)
   wall_contacts = contacts.with_walls(box, grains, options.contact_gap)
   Packing {
     grains,
-    largest_radius: swollen.scale,
+    largest_radius: run.scale,
     density: filled,
     outcome,
-    collisions: swollen.collisions,
+    collisions: run.collisions,
     tolerance,
     contacts: grain_contacts,
     wall_contacts,
@@ -210,24 +220,17 @@ fn rules_for(options: Options) -> Rules {
     target_density: options.target_density,
     collision_budget: options.collision_budget,
     jam_gap: options.jam_gap,
-    grid_step: options.grid_step,
   }
 }
 
-fn put_on_grid(box: Container, swollen: Swollen, step: F64, collision_budget: Int) -> Swollen {
-  snapped = grid.snap(box, swollen.bodies, swollen.scale, step)
-
-  // A grain that spanned the container excused a spent budget, but not once it has been shrunk.
-  has_lost_excuse = swollen.collisions == collision_budget and snapped.scale != swollen.scale
-  Swollen {
-    bodies: snapped.bodies,
-    scale: snapped.scale,
-    collisions: swollen.collisions,
-    is_out_of_budget: swollen.is_out_of_budget or has_lost_excuse,
-  }
+// Judges the grains as they're returned, which is after any move to a grid.
+fn outcome_of(box: Container, run: Run, filled: F64, options: Options) -> Outcome {
+  if options.target_density is some(target) and filled >= target { return :reached_target }
+  if is_out_of_budget(box, run, options) { :out_of_budget } else { :stopped_gaining }
 }
 
-fn outcome_of(filled: F64, target_density: F64?, is_out_of_budget: Bool) -> Outcome {
-  if target_density is some(target) and filled >= target { return :reached_target }
-  if is_out_of_budget { :out_of_budget } else { :stopped_gaining }
+// A run that has spent its budget says so, unless there was no growing left to do.
+fn is_out_of_budget(box: Container, run: Run, options: Options) -> Bool {
+  could_grow = not (run.bodies.is_empty() or run.scale >= swelling.spanning_scale(box))
+  run.collisions == options.collision_budget and could_grow
 }

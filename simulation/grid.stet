@@ -1,16 +1,22 @@
-// Moves grains to a grid, whose points are whole multiples of a step from the origin, and finds how
-// large they can be there.
+// Brings a run's grains onto the caller's grid, whose points are whole multiples of a step from the
+// origin. They've swollen just as they would with no step. `make_room` then swells them on if they
+// need it, and `move_grains` puts them on the grid.
 
 import ../geometry/container { Container, Point, Side }
 import ../geometry/pairs { Pair, Sphere }
 import ./round { Body }
+import ./swelling { Run }
+
+// If a grid needs no more than this share of the scale as room, as any fine one does, the grains
+// make that room without settling. Hurrying through more could wedge them, and lose the target.
+const slight_room = 2e-4
 
 // A multiple that should equal a side can miss it by rounding, as 3 times 0.3 misses 0.9, but by
 // less than this share of the side.
 const rounding_in_sides = 1e-15
 
 // Grain i fits where it is with the radius `bodies[i].size * scale`.
-pub data Snapped { bodies: List<Body>, scale: F64 }
+type Snapped { bodies: List<Body>, scale: F64 }
 
 pub spec fn is_on_grid(box: Container, center: Point, step: F64) -> Bool {
   is_grid_line(box.x, center.x, step)
@@ -24,8 +30,40 @@ spec fn is_grid_line(side: Side, position: F64, step: F64) -> Bool {
     and if side.walls is :wraparound and side.length > 0.0 { not (position >= side.length) }
 }
 
+// Swells the grains on until they would fit the grid at the size that they have now, and returns
+// them to that size, with the room to spare. A run that has halted, or halts meanwhile, gets no
+// more.
+pub fn make_room(box: Container, sizes: [F64], step: F64, edit run: Run) {
+  require 0 <= run.collisions <= run.gauge.rules.collision_budget
+
+  spec rules = old run.gauge.rules
+
+  claim run.bodies.size == old run.bodies.size and identical(run.scale, old run.scale)
+  claim 0 <= run.collisions <= rules.collision_budget
+
+  // The run goes on by the same rules.
+  claim before Run.advance(going, _) { identical(going.gauge.rules, rules) }
+
+  (scale, room) = (run.scale, greatest_loss(box, sizes, step))
+  run.extend(box, room, is_hurried: room <= slight_room * scale)
+  while not (run.has_ended() or snap(box, run.bodies, scale, step).scale >= scale) {
+    run.advance(box)
+  }
+
+  run.scale = scale
+}
+
+// Puts the grains on the grid, and shrinks them just enough to fit there.
+pub fn move_grains(box: Container, step: F64, edit run: Run) {
+  claim run.bodies.size == old run.bodies.size
+  claim every body in run.bodies { is_on_grid(box, body.center, step) }
+
+  Snapped { bodies, scale } = snap(box, run.bodies, run.scale, step)
+  (run.bodies, run.scale) = (bodies, scale)
+}
+
 // Moves each center to the nearest grid point, and lowers the scale if the grains need it to fit.
-pub fn snap(box: Container, bodies: [Body], scale: F64, step: F64) -> Snapped {
+fn snap(box: Container, bodies: [Body], scale: F64, step: F64) -> Snapped {
   claim result.bodies.size == bodies.size
   claim every body in result.bodies { is_on_grid(box, body.center, step) }
 
@@ -42,7 +80,7 @@ pub fn snap(box: Container, bodies: [Body], scale: F64, step: F64) -> Snapped {
 
 // Returns how much of their scale grains could lose to the grid. A center moves by at most half of
 // a cell's diagonal, and that costs the smallest grain the most.
-pub fn greatest_loss(box: Container, sizes: [F64], step: F64) -> F64 {
+fn greatest_loss(box: Container, sizes: [F64], step: F64) -> F64 {
   smallest = sizes.min() else return 0.0
   step * F64(box.dimensions()).sqrt() / 2.0 / smallest
 }

@@ -7,7 +7,6 @@ import math { tau }
 import random { Rng }
 import vectors { vec3 }
 import ../geometry/container { Container, Point }
-import ./grid
 import ./round { Body, Plan, Report }
 
 // A full round has this many collisions for each grain, and a few more so that a handful of grains
@@ -24,10 +23,6 @@ const brisk_speed = 0.1
 // Fast growth wedges the grains before they've found their places, and leaves most of them loose.
 // So it slows to the settling speed while they fly less than this many diameters at a time.
 const tight_flight = 1e-3
-
-// If a grid needs no more than this share of the scale as room, as any fine one does, the grains
-// make that room without settling. Hurrying through more could wedge them, and lose the target.
-const slight_room = 2e-4
 
 // The longest leash, as a share of the distance between grains. A long one makes for few rounds,
 // and a short one for few neighbors.
@@ -50,11 +45,20 @@ pub data Rules {
   target_density: F64?,
   collision_budget: Int,
   jam_gap: F64,
-  grid_step: F64? = none,
 }
 
-// Grain i has the radius `sizes[i] * scale`.
-pub data Swollen { bodies: List<Body>, scale: F64, collisions: Int, is_out_of_budget: Bool }
+// Grains that are swelling, or have finished. Grain i has the radius `bodies[i].size * scale`.
+pub type Run {
+  pub bodies: List<Body>,
+  pub scale: F64 = 0.0,
+  pub readonly collisions: Int = 0,
+  pub readonly gauge: Gauge,
+  // There are no grains, or they've stalled, or they need a collision that the budget can't pay
+  // for.
+  has_halted: Bool,
+  leash: F64,
+  last_round: (Plan, Report)? = none,
+}
 
 // Returns the scale at which a grain of size 1 spans the box, and so can grow no more.
 pub fn spanning_scale(box: Container) -> F64 { container.shortest_side(box) / 2.0 }
@@ -71,69 +75,75 @@ pub fn greatest_scale(box: Container, sizes: [F64], rules: Rules) -> F64 {
 }
 
 // Swells the grains until one of the rules stops them. The largest size has to be 1.
-//
-// A grid step changes nothing until they reach their goal. If they wouldn't fit the grid at that
-// size, they swell on until they would, and are returned at the goal's size with that room to
-// spare.
-pub fn swell(box: Container, sizes: [F64], rules: Rules, edit rng: Rng) -> Swollen {
+pub fn swell(box: Container, sizes: [F64], rules: Rules, edit rng: Rng) -> Run {
   require rules.collision_budget >= 0
 
   claim result.bodies.size == sizes.size
   claim 0 <= result.collisions <= rules.collision_budget
+  claim identical(result.gauge.rules, rules)
 
-  // A run that has spent its budget says so, unless there was no growing left to do.
-  claim result.is_out_of_budget
-    == (result.collisions == rules.collision_budget
-      and not sizes.is_empty()
-      and not (result.scale >= spanning_scale(box)))
-
-  // With budget to spare, it only stops at its goal or when it has stalled.
+  // With budget to spare, it only stops at its last scale or when it has stalled.
   claim if result.collisions < rules.collision_budget and not sizes.is_empty() {
     result.scale >= Gauge(box, sizes, rules).last_scale or last Gauge.has_stalled returned true
   }
 
   // Every round is planned and judged by these rules.
-  claim before Gauge.plan(gauge, _, _, _, _) { identical(gauge.rules, rules) }
-  claim before Gauge.has_stalled(gauge, _, _, _) { identical(gauge.rules, rules) }
+  claim before Run.advance(run, _) { identical(run.gauge.rules, rules) }
+
+  gauge = Gauge(box, sizes, rules)
+  var run = Run {
+    bodies: scatter(box, sizes, edit rng),
+    gauge,
+    has_halted: sizes.is_empty(),
+    leash: gauge.longest_leash,
+  }
+
+  while not run.has_ended() { run.advance(box) }
+  run
+}
+
+pub fn Run.has_ended(self) -> Bool { @has_halted or @scale >= @gauge.last_scale }
+
+// Plays one more round.
+pub fn Run.advance(edit self, box: Container) {
+  require 0 <= @collisions <= @gauge.rules.collision_budget
+
+  claim @bodies.size == old @bodies.size and identical(@gauge, old @gauge)
+  claim 0 <= @collisions <= @gauge.rules.collision_budget
+
+  // With budget to spare, it only halts when it has stalled.
+  claim if @has_halted and @collisions < @gauge.rules.collision_budget {
+    last Gauge.has_stalled returned true
+  }
+
+  // The round is planned and judged by the run's own gauge, and played as it was planned.
+  claim before Gauge.plan(gauge, _, _, _, _) { identical(gauge, old @gauge) }
+  claim before Gauge.has_stalled(gauge, _, _, _) { identical(gauge, old @gauge) }
   claim before round.play(_, _, plan) {
     last Gauge.plan returned planned and identical(plan, planned)
   }
 
-  if sizes.is_empty() {
-    return Swollen { bodies: [], scale: 0.0, collisions: 0, is_out_of_budget: false }
-  }
+  budget = @gauge.rules.collision_budget
+  is_settling = @last_round is some((last_plan, last_report))
+    and @gauge.flew_less_than(@gauge.settling_flight, last_plan, last_report)
+  plan = @gauge.plan(@scale, is_settling, @leash, budget - @collisions)
 
-  var gauge = Gauge(box, sizes, rules)
-  (goal, beyond_goal) = (gauge.last_scale, gauge.with_room_for_grid(box, sizes))
-  var bodies = scatter(box, sizes, edit rng)
-  var scale = 0.0, collisions = 0, leash = gauge.longest_leash, is_settling = false
-  loop {
-    reset_temperature(box, edit bodies)
-    plan = gauge.plan(scale, is_settling, leash, rules.collision_budget - collisions)
-    report = round.play(box, edit bodies, plan)
-    collisions += report.collisions
-    scale = gauge.scale_after(plan, report)
+  reset_temperature(box, edit @bodies)
+  report = round.play(box, edit @bodies, plan)
 
-    is_full_grown = scale >= goal
-      and (scale >= beyond_goal.last_scale or fits_grid(box, bodies, goal, rules.grid_step))
-    is_spent = collisions == rules.collision_budget
-    if (is_spent and report.reached_collision_limit)
-        or is_full_grown
-        or gauge.has_stalled(plan, report, is_settling) {
-      if scale > goal { scale = goal }
-      is_out_of_budget = is_spent and not (scale >= spanning_scale(box))
-      return Swollen { bodies, scale, collisions, is_out_of_budget }
-    }
-
-    if scale >= goal { gauge = beyond_goal }
-    is_settling = gauge.flew_less_than(gauge.settling_flight, plan, report)
-    leash = gauge.next_leash(leash, report)
-  }
+  @collisions += report.collisions
+  @scale = @gauge.scale_after(plan, report)
+  @has_halted = (@collisions == budget and report.reached_collision_limit)
+    or @gauge.has_stalled(plan, report, is_settling)
+  @leash = @gauge.next_leash(@leash, report)
+  @last_round = (plan, report)
 }
 
-fn fits_grid(box: Container, bodies: [Body], scale: F64, grid_step: F64?) -> Bool {
-  step = grid_step else return true
-  grid.snap(box, bodies, scale, step).scale >= scale
+// Lets the grains swell on by this much of the scale, unless they've halted.
+pub fn Run.extend(edit self, box: Container, extra_scale: F64, is_hurried: Bool) {
+  claim identical(@gauge.rules, old @gauge.rules)
+
+  @gauge = @gauge.extended(box, extra_scale, is_hurried)
 }
 
 fn scatter(box: Container, sizes: [F64], edit rng: Rng) -> List<Body> {
@@ -176,8 +186,8 @@ fn reset_temperature(box: Container, edit bodies: [Body]) {
 }
 
 // The measures of one run, by which its rounds are planned and judged.
-type Gauge {
-  rules: Rules,
+pub type Gauge {
+  pub readonly rules: Rules,
   grain_count: Size,
   // The mean grain's diameter at a scale of 1.
   mean_diameter: F64,
@@ -221,21 +231,17 @@ fn Gauge.new(box: Container, sizes: [F64], rules: Rules) -> Gauge {
   }
 }
 
-// Moves both scales up by all that the grid could take away. Brisk growth has to go further too, or
-// a target in the thin gas could take ages at a slow speed that it never needed with no grid.
-fn Gauge.with_room_for_grid(self, box: Container, sizes: [F64]) -> Gauge {
-  step = @rules.grid_step else return self
-  room = grid.greatest_loss(box, sizes, step)
-  last_scale = min(@last_scale + room, spanning_scale(box))
-
-  // Slight room is made at full speed. Grains that seem jammed still settle before they're judged.
-  settling_flight = if room <= slight_room * @last_scale {
-    @rules.jam_gap
-  } else {
-    @settling_flight
+// Moves both scales up. Brisk growth has to go further too, or a target in the thin gas could take
+// ages at a slow speed that it never needed before. Grains that are hurried keep their full speed
+// until they seem jammed, and only settle then, before they're judged.
+fn Gauge.extended(self, box: Container, extra_scale: F64, is_hurried: Bool) -> Gauge {
+  last_scale = min(@last_scale + extra_scale, spanning_scale(box))
+  Gauge {
+    ..self,
+    brisk_scale: min(@brisk_scale + extra_scale, last_scale),
+    last_scale,
+    settling_flight: if is_hurried { @rules.jam_gap } else { @settling_flight },
   }
-
-  Gauge { ..self, brisk_scale: min(@brisk_scale + room, last_scale), last_scale, settling_flight }
 }
 
 fn Gauge.plan(self, scale: F64, is_settling: Bool, leash: F64, collisions_left: Int) -> Plan {
@@ -266,7 +272,7 @@ fn Gauge.plan(self, scale: F64, is_settling: Bool, leash: F64, collisions_left: 
   Plan {
     scale,
     rate,
-    duration: min((@goal_from(scale) - scale) / rate, longest_duration),
+    duration: min((@next_milestone(scale) - scale) / rate, longest_duration),
     collision_limit: min(collisions_left, collisions_per_grain * @grain_count + extra_collisions),
     leash,
   }
@@ -280,15 +286,15 @@ fn Gauge.rate(self, scale: F64, is_settling: Bool) -> F64 {
 }
 
 // Returns the scale at which growth next changes its speed or ends.
-fn Gauge.goal_from(self, scale: F64) -> F64 {
+fn Gauge.next_milestone(self, scale: F64) -> F64 {
   if scale < @brisk_scale { @brisk_scale } else { @last_scale }
 }
 
-// A round that ran until its goal lands on it exactly, whatever the rounding.
+// A round that ran until its milestone lands on it exactly, whatever the rounding.
 fn Gauge.scale_after(self, plan: Plan, report: Report) -> F64 {
-  goal = @goal_from(plan.scale)
-  if report.elapsed >= (goal - plan.scale) / plan.rate { return goal }
-  min(plan.scale + plan.rate * report.elapsed, goal)
+  milestone = @next_milestone(plan.scale)
+  if report.elapsed >= (milestone - plan.scale) / plan.rate { return milestone }
+  min(plan.scale + plan.rate * report.elapsed, milestone)
 }
 
 // Says whether the grains flew less than this many diameters between collisions, on average, or

@@ -9,7 +9,7 @@ const brisk = Rules {
   jam_gap: 1e-7,
 }
 
-fn swell_equal(box: Container, count: Size, rules: Rules, seed: Int) -> Swollen {
+fn swell_equal(box: Container, count: Size, rules: Rules, seed: Int) -> Run {
   var rng = random.new(seed)
   swell(box, List.filled(count, 1.0), rules, edit rng)
 }
@@ -26,7 +26,8 @@ test "a few equal grains find their best known packings" {
 test "a lone grain grows until it spans the box, however slow the speed" {
   walls: container.Walls = each(:solid, :wraparound)
   swollen = swell_equal(Container.rectangle(3.0, 1.0, walls), 1, Rules { ..brisk, speed: 1e-12 }, 1)
-  expect swollen.scale.is_near(0.5, 1e-6) and swollen.scale <= 0.5 and not swollen.is_out_of_budget
+  expect swollen.scale.is_near(0.5, 1e-6) and swollen.scale <= 0.5
+  expect swollen.collisions < brisk.collision_budget
 }
 
 test "growth stops at the target" {
@@ -38,5 +39,5 @@ test "growth stops at the target" {
 test "the budget ends a run that grows too slowly to finish" {
   box = Container.cuboid(1.0, 1.0, 1.0, :wraparound)
   swollen = swell_equal(box, 5, Rules { ..brisk, speed: 1e-9, collision_budget: 500 }, 1)
-  expect swollen.is_out_of_budget and swollen.collisions == 500
+  expect swollen.collisions == 500 and swollen.scale < 0.5
 }
