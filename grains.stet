@@ -15,7 +15,7 @@ import ./geometry/container
 import ./geometry/pairs { Sphere }
 import ./request
 import ./simulation/grid
-import ./simulation/swelling { Rules, Run }
+import ./simulation/swelling { Run }
 
 pub type Container = container.Container
 pub type Shape = container.Shape
@@ -147,14 +147,7 @@ pub fn pack(sizes: [F64], box: Container, edit rng: Rng, options: Options = Opti
 
   // The simulation runs once, by the caller's own options.
   claim if succeeds { swelling.swell.calls.size == 1 }
-  claim before swelling.swell(_, _, rules, _) {
-    identical(rules.speed, options.growth_speed)
-      and identical(rules.settling_speed, options.settling_speed)
-      and identical(rules.target_density, options.target_density)
-      and identical(rules.jam_gap, options.jam_gap)
-      and rules.collision_budget == options.collision_budget
-  }
-
+  claim before swelling.swell(_, _, given, _) { identical(given, options) }
   claim before grid.make_room(_, _, step, run) {
     identical(some(step), options.grid_step)
       and last swelling.swell returned swollen
@@ -163,14 +156,13 @@ pub fn pack(sizes: [F64], box: Container, edit rng: Rng, options: Options = Opti
 
   request.check(box, options)
   shares = request.shares_of_largest(sizes, box)
-  rules = rules_for(options)
 
   // A step that would be too coarse however large the grains grew is refused without a run.
   if options.grid_step is some(step) {
-    request.check_step(step, shares, swelling.greatest_scale(box, shares, rules), :greatest_size)
+    request.check_step(step, shares, swelling.greatest_scale(box, shares, options), :greatest_size)
   }
 
-  var run = swelling.swell(box, shares, rules, edit rng)
+  var run = swelling.swell(box, shares, options, edit rng)
   if options.grid_step is some(step) {
     // Grains that grew as large as they could have passed already, so this refuses an early end.
     cause: LimitCause = if is_out_of_budget(box, run, options) {
@@ -210,16 +202,6 @@ pub fn pack(sizes: [F64], box: Container, edit rng: Rng, options: Options = Opti
     contacts: grain_contacts,
     wall_contacts,
     rattlers: rattlers.find(box, grains, grain_contacts, wall_contacts),
-  }
-}
-
-fn rules_for(options: Options) -> Rules {
-  Rules {
-    speed: options.growth_speed,
-    settling_speed: options.settling_speed,
-    target_density: options.target_density,
-    collision_budget: options.collision_budget,
-    jam_gap: options.jam_gap,
   }
 }
 

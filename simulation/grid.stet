@@ -15,7 +15,7 @@ const slight_room = 2e-4
 // less than this share of the side.
 const rounding_in_sides = 1e-15
 
-// Grain i fits where it is with the radius `bodies[i].size * scale`.
+// Grain i fits where it is with the radius `bodies[i].share * scale`.
 type Snapped { bodies: List<Body>, scale: F64 }
 
 pub spec fn is_on_grid(box: Container, center: Point, step: F64) -> Bool {
@@ -33,18 +33,18 @@ spec fn is_grid_line(side: Side, position: F64, step: F64) -> Bool {
 // Swells the grains on until they would fit the grid at the size that they have now, and returns
 // them to that size, with the room to spare. A run that has halted, or halts meanwhile, gets no
 // more.
-pub fn make_room(box: Container, sizes: [F64], step: F64, edit run: Run) {
-  require 0 <= run.collisions <= run.gauge.rules.collision_budget
+pub fn make_room(box: Container, shares: [F64], step: F64, edit run: Run) {
+  require 0 <= run.collisions <= run.gauge.options.collision_budget
 
-  spec rules = old run.gauge.rules
+  spec options = old run.gauge.options
 
   claim run.bodies.size == old run.bodies.size and identical(run.scale, old run.scale)
-  claim 0 <= run.collisions <= rules.collision_budget
+  claim 0 <= run.collisions <= options.collision_budget
 
-  // The run goes on by the same rules.
-  claim before Run.advance(going, _) { identical(going.gauge.rules, rules) }
+  // The run goes on by the same options.
+  claim before Run.advance(going, _) { identical(going.gauge.options, options) }
 
-  (scale, room) = (run.scale, greatest_loss(box, sizes, step))
+  (scale, room) = (run.scale, greatest_loss(box, shares, step))
   run.extend(box, room, is_hurried: room <= slight_room * scale)
   while not (run.has_ended() or snap(box, run.bodies, scale, step).scale >= scale) {
     run.advance(box)
@@ -80,8 +80,8 @@ fn snap(box: Container, bodies: [Body], scale: F64, step: F64) -> Snapped {
 
 // Returns how much of their scale grains could lose to the grid. A center moves by at most half of
 // a cell's diagonal, and that costs the smallest grain the most.
-fn greatest_loss(box: Container, sizes: [F64], step: F64) -> F64 {
-  smallest = sizes.min() else return 0.0
+fn greatest_loss(box: Container, shares: [F64], step: F64) -> F64 {
+  smallest = shares.min() else return 0.0
   step * F64(box.dimensions()).sqrt() / 2.0 / smallest
 }
 
@@ -100,17 +100,17 @@ fn nearest_multiple(side: Side, position: F64, step: F64) -> F64 {
 // the tolerance, so that an overlap that's only rounding doesn't cost them a target.
 fn fitting_scale(box: Container, bodies: [Body], scale: F64) -> F64 {
   slack = container.tolerance_in_boxes * container.longest_side(box) / 2.0
-  spheres = bodies.map(body => Sphere { center: body.center, radius: body.size * scale })
+  spheres = bodies.map(body => Sphere { center: body.center, radius: body.share * scale })
   var fitting = scale
   for Pair { first, second, image } in pairs.overlapping(box, spheres) {
     (one, other) = (bodies[first], bodies[second])
     distance = (other.center + image.offset(box.lengths()) - one.center).length()
-    fitting = min(fitting, (distance + slack) / (one.size + other.size))
+    fitting = min(fitting, (distance + slack) / (one.share + other.share))
   }
 
   for wall in box.solid_walls() {
     for body in bodies {
-      fitting = min(fitting, (box.distance_to(wall, body.center) + slack) / body.size)
+      fitting = min(fitting, (box.distance_to(wall, body.center) + slack) / body.share)
     }
   }
 

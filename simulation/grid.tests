@@ -2,8 +2,8 @@ import random
 import vectors { vec3 }
 import ../geometry/samples
 
-fn disk(x: F64, y: F64, size: F64 = 1.0) -> Body {
-  Body { center: vec3(x, y, 0.0), velocity: vec3(0.0, 0.0, 0.0), size }
+fn disk(x: F64, y: F64, share: F64 = 1.0) -> Body {
+  Body { center: vec3(x, y, 0.0), velocity: vec3(0.0, 0.0, 0.0), share }
 }
 
 test "a center goes to the nearest grid point, and a grain with room keeps its size" {
@@ -53,7 +53,7 @@ fn distance_along(side: Side, from: F64, to: F64) -> F64 {
 test "grains shrink just enough to clear each other, even across a wrapped edge" {
   box = Container.rectangle(10.0, 10.0, :wraparound)
   (one, other) = each((3.6, 5.4), (9.6, 1.4))
-  snapped = snap(box, [disk(one, 5.0), disk(other, 5.0, size: 0.25)], 1.4, 1.0)
+  snapped = snap(box, [disk(one, 5.0), disk(other, 5.0, share: 0.25)], 1.4, 1.0)
   expect snapped.scale.is_near(0.8, 1e-11)
 }
 
@@ -66,7 +66,7 @@ test "grains shrink just enough to clear each kind of wall" {
     (ring, 5.6),
   )
 
-  expect snap(box, [disk(x, 10.0, size: 0.5)], 4.6, 1.0).scale.is_near(4.0, 1e-10)
+  expect snap(box, [disk(x, 10.0, share: 0.5)], 4.6, 1.0).scale.is_near(4.0, 1e-10)
 }
 
 test "an overlap that's only rounding shrinks nothing" {
@@ -79,7 +79,7 @@ test "an overlap that's only rounding shrinks nothing" {
 test "the greatest loss is what the worst two grains lose" {
   box = each(Container.rectangle(99.0, 99.0, :solid), Container.cuboid(99.0, 99.0, 99.0, :solid))
   bodies = [40.500_001, 60.499_999].map(place => Body {
-    ..disk(0.0, 0.0, size: 0.5),
+    ..disk(0.0, 0.0, share: 0.5),
     center: container.point_by(box, _ => place),
   })
 

@@ -19,10 +19,11 @@ const longest_flight_in_boxes = 16.0
 // How many neighbors are looked at together.
 const lanes = 4
 
-pub data Body { center: Point, velocity: Point, size: F64 }
+// The share is the grain's size over the largest size.
+pub data Body { center: Point, velocity: Point, share: F64 }
 
 pub data Plan {
-  // A grain's radius is its size times `scale + rate * time`.
+  // A grain's radius is its share times `scale + rate * time`.
   scale: F64,
   rate: F64,
   // The round ends at this time, or before it needs more than this many collisions, or when a grain
@@ -69,7 +70,7 @@ type Round {
 }
 
 // A grain in flight. Its origin is where its present course would have put it at time 0.
-type Mover { origin: Point, velocity: Point, size: F64, bounces: Int = 0 }
+type Mover { origin: Point, velocity: Point, share: F64, bounces: Int = 0 }
 
 // A meeting only happens if the neighbor hasn't bounced since it was predicted.
 type Event = meeting(Neighbor, Int) | wall(Wall) | round_over
@@ -85,7 +86,7 @@ fn Mover.bounce(edit self, impulse: Point, now: F64) {
 fn Round.new(box: Container, bodies: [Body], plan: Plan) -> Round {
   last_scale = plan.scale + plan.rate * plan.duration
   bounds =
-    bodies.map(body => Sphere { center: body.center, radius: body.size * last_scale + plan.leash })
+    bodies.map(body => Sphere { center: body.center, radius: body.share * last_scale + plan.leash })
   Round {
     box,
     lengths: box.lengths(),
@@ -97,7 +98,7 @@ fn Round.new(box: Container, bodies: [Body], plan: Plan) -> Round {
     movers: bodies.map(body => Mover {
       origin: body.center,
       velocity: body.velocity,
-      size: body.size,
+      share: body.share,
     }),
     events: List.filled(bodies.size, Event.round_over),
     schedule: Schedule(bodies.size),
@@ -143,7 +144,7 @@ fn Round.collide(edit self, grain: Int, neighbor: Neighbor, now: F64) {
 
 fn Round.hit_wall(edit self, grain: Int, wall: Wall, now: F64) {
   mover = @movers[grain]
-  (direction, growth) = (@box.direction_to(wall, mover.center_at(now)), mover.size * @plan.rate)
+  (direction, growth) = (@box.direction_to(wall, mover.center_at(now)), mover.share * @plan.rate)
   var speed = mover.velocity.dot(direction) + growth
   if wall is :outer | :core {
     speed = motion.rebound_from_curve(speed, mover.velocity.length(), growth)
@@ -189,13 +190,13 @@ simd fn Round.first_meeting(self, grain: Int, now: F64) -> (F64, Event) {
   near = @neighbors.of(grain)
   var waits = [F64.infinity(); lanes], places = [0; lanes]
   for start in 0..near.size by lanes {
-    var x = [0.0; lanes], y = [0.0; lanes], z = [0.0; lanes], size = [0.0; lanes]
+    var x = [0.0; lanes], y = [0.0; lanes], z = [0.0; lanes], share = [0.0; lanes]
     var vx = [0.0; lanes], vy = [0.0; lanes], vz = [0.0; lanes]
 
     // A last group that's short repeats the last neighbor.
     for k in 0..lanes {
       other = @image_of(near[min(start + k, near.size - 1)])
-      (x[k], y[k], z[k], size[k]) = (other.origin.x, other.origin.y, other.origin.z, other.size)
+      (x[k], y[k], z[k], share[k]) = (other.origin.x, other.origin.y, other.origin.z, other.share)
       (vx[k], vy[k], vz[k]) = (other.velocity.x, other.velocity.y, other.velocity.z)
     }
 
@@ -203,7 +204,7 @@ simd fn Round.first_meeting(self, grain: Int, now: F64) -> (F64, Event) {
       other = Mover {
         origin: vec3(x[k], y[k], z[k]),
         velocity: vec3(vx[k], vy[k], vz[k]),
-        size: size[k],
+        share: share[k],
       }
 
       wait = @approach(mover, other, now).time_to_touch()
@@ -226,19 +227,19 @@ inline fn Round.image_of(self, neighbor: Neighbor) -> Mover {
 }
 
 inline fn Round.approach(self, mover: Mover, other: Mover, now: F64) -> Approach {
-  size = mover.size + other.size
+  shares = mover.share + other.share
   Approach {
     separation: other.center_at(now) - mover.center_at(now),
     velocity: other.velocity - mover.velocity,
-    reach: size * @scale_at(now),
-    growth: size * @plan.rate,
+    reach: shares * @scale_at(now),
+    growth: shares * @plan.rate,
   }
 }
 
 // Visits each solid wall, with how long it is until the grain hits it, or infinity.
 inline fn Round.each_wall(self, mover: Mover, now: F64, visit: fn(Wall, F64)) {
   center = mover.center_at(now)
-  (radius, growth) = (mover.size * @scale_at(now), mover.size * @plan.rate)
+  (radius, growth) = (mover.share * @scale_at(now), mover.share * @plan.rate)
   for axis in 0..3 {
     if not @has_flat_walls[axis] { continue }
     (place, speed) = (center.component(axis), mover.velocity.component(axis))

@@ -3,7 +3,7 @@ import vectors { vec3 }
 import ../geometry/samples
 
 fn disk(x: F64, speed: F64) -> Body {
-  Body { center: vec3(x, 5.0, 0.0), velocity: vec3(speed, 0.0, 0.0), size: 1.0 }
+  Body { center: vec3(x, 5.0, 0.0), velocity: vec3(speed, 0.0, 0.0), share: 1.0 }
 }
 
 const steady = Plan { scale: 1.0, rate: 0.0, duration: 2.0, collision_limit: 9, leash: 4.0 }
@@ -77,8 +77,8 @@ fn play_plainly(box: Container, edit bodies: [Body], plan: Plan, until: F64) -> 
         if box.side(axis).walls is :wraparound or (box.shape is :round(_) and axis < 2) { continue }
         unit = vec3(F64(Int(axis == 0)), F64(Int(axis == 1)), F64(Int(axis == 2)))
         for (outward, place) in [(unit.scale(-1.0), 0.0), (unit, box.side(axis).length)] {
-          speed = one.velocity.dot(outward) + one.size * plan.rate
-          time = (place - one.center.dot(outward) - one.size * scale) / speed
+          speed = one.velocity.dot(outward) + one.share * plan.rate
+          time = (place - one.center.dot(outward) - one.share * scale) / speed
           if speed > 0.0 and time < wait {
             (wait, pushes) = (time, [(i, outward.scale(-2.0 * speed))])
           }
@@ -86,9 +86,9 @@ fn play_plainly(box: Container, edit bodies: [Body], plan: Plan, until: F64) -> 
       }
 
       for (sign, diameter) in curved_walls(box) {
-        (apart, growth) = (samples.off_axis(box, one.center), one.size * plan.rate)
+        (apart, growth) = (samples.off_axis(box, one.center), one.share * plan.rate)
         velocity = vec3(one.velocity.x, one.velocity.y, 0.0)
-        reach = diameter / 2.0 - sign * one.size * scale
+        reach = diameter / 2.0 - sign * one.share * scale
         a = velocity.dot(velocity) - growth * growth
         b = apart.dot(velocity) + sign * reach * growth
         time = (-b + sign * (b * b - a * (apart.dot(apart) - reach * reach)).sqrt()) / a
@@ -101,7 +101,8 @@ fn play_plainly(box: Container, edit bodies: [Body], plan: Plan, until: F64) -> 
         for offset in samples.offsets(box, 2) {
           apart = other.center + offset - one.center
           velocity = other.velocity - one.velocity
-          (reach, growth) = ((one.size + other.size) * scale, (one.size + other.size) * plan.rate)
+          (reach, growth) =
+            ((one.share + other.share) * scale, (one.share + other.share) * plan.rate)
           a = velocity.dot(velocity) - growth * growth
           b = apart.dot(velocity) - reach * growth
           time = (-b - (b * b - a * (apart.dot(apart) - reach * reach)).sqrt()) / a
@@ -136,14 +137,14 @@ test "a round has the same collisions as the plain version" (seed: u32) {
   box = samples.random_container(each(samples.Kind.all), edit rng)
   side = container.shortest_side(box)
   count = 1 + rng.below(10)
-  var bodies = samples.random_sizes(edit rng, count).map(size => Body {
+  var bodies = samples.random_sizes(edit rng, count).map(share => Body {
     center: samples.random_place(box, edit rng),
     velocity: container.point_by(box, _ => 0.3 * rng.normal()),
-    size,
+    share,
   })
 
   // Rounding errors multiply with each collision, so the two can only be compared for a few.
-  rate = 0.45 / (bodies.map(body => body.size).max() else 1.0)
+  rate = 0.45 / (bodies.map(body => body.share).max() else 1.0)
   plan = Plan { scale: 0.0, rate, duration: side, collision_limit: 20, leash: side / 2.0 }
   var expected = copy bodies
   report = play(box, edit bodies, plan)

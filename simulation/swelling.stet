@@ -1,12 +1,14 @@
 // The Lubachevsky-Stillinger method: scatters points, and plays rounds of collisions as they swell.
 //
 // Speeds are measured against the grains' thermal speed, which is set back to 1 along each axis
-// before each round. The "mean grain" is one with the average volume.
+// before each round. The "mean grain" is one with the average volume. A grain's "share" is its size
+// over the largest size, and the "scale" is the largest grain's radius.
 
 import math { tau }
 import random { Rng }
 import vectors { vec3 }
 import ../geometry/container { Container, Point }
+import ../request { Options }
 import ./round { Body, Plan, Report }
 
 // A full round has this many collisions for each grain, and a few more so that a handful of grains
@@ -39,15 +41,7 @@ const shortest_flight = 1e-15
 // it on the wall.
 const starting_gap = 1e-14
 
-pub data Rules {
-  speed: F64,
-  settling_speed: F64,
-  target_density: F64?,
-  collision_budget: Int,
-  jam_gap: F64,
-}
-
-// Grains that are swelling, or have finished. Grain i has the radius `bodies[i].size * scale`.
+// Grains that are swelling, or have finished. Grain i has the radius `bodies[i].share * scale`.
 pub type Run {
   pub bodies: List<Body>,
   pub scale: F64 = 0.0,
@@ -60,41 +54,41 @@ pub type Run {
   last_round: (Plan, Report)? = none,
 }
 
-// Returns the scale at which a grain of size 1 spans the box, and so can grow no more.
+// Returns the scale at which the largest grain spans the box, and so can grow no more.
 pub fn spanning_scale(box: Container) -> F64 { container.shortest_side(box) / 2.0 }
 
 // Returns the scale at which the grains' total volume would equal the open volume.
-pub fn filling_scale(box: Container, sizes: [F64]) -> F64 {
-  volume = math.exact_sum(sizes.map(size => container.grain_volume(box, size)))
+pub fn filling_scale(box: Container, shares: [F64]) -> F64 {
+  volume = math.exact_sum(shares.map(share => container.grain_volume(box, share)))
   container.edge_of(box, box.volume() / volume)
 }
 
 // Returns the scale that a run gives if neither a jam nor its budget stops it sooner.
-pub fn greatest_scale(box: Container, sizes: [F64], rules: Rules) -> F64 {
-  Gauge(box, sizes, rules).last_scale
+pub fn greatest_scale(box: Container, shares: [F64], options: Options) -> F64 {
+  Gauge(box, shares, options).last_scale
 }
 
-// Swells the grains until one of the rules stops them. The largest size has to be 1.
-pub fn swell(box: Container, sizes: [F64], rules: Rules, edit rng: Rng) -> Run {
-  require rules.collision_budget >= 0
+// Swells the grains until they reach the target, span the container, stall or run out of budget.
+pub fn swell(box: Container, shares: [F64], options: Options, edit rng: Rng) -> Run {
+  require options.collision_budget >= 0
 
-  claim result.bodies.size == sizes.size
-  claim 0 <= result.collisions <= rules.collision_budget
-  claim identical(result.gauge.rules, rules)
+  claim result.bodies.size == shares.size
+  claim 0 <= result.collisions <= options.collision_budget
+  claim identical(result.gauge.options, options)
 
   // With budget to spare, it only stops at its last scale or when it has stalled.
-  claim if result.collisions < rules.collision_budget and not sizes.is_empty() {
-    result.scale >= Gauge(box, sizes, rules).last_scale or last Gauge.has_stalled returned true
+  claim if result.collisions < options.collision_budget and not shares.is_empty() {
+    result.scale >= Gauge(box, shares, options).last_scale or last Gauge.has_stalled returned true
   }
 
-  // Every round is planned and judged by these rules.
-  claim before Run.advance(run, _) { identical(run.gauge.rules, rules) }
+  // Every round is planned and judged by these options.
+  claim before Run.advance(run, _) { identical(run.gauge.options, options) }
 
-  gauge = Gauge(box, sizes, rules)
+  gauge = Gauge(box, shares, options)
   var run = Run {
-    bodies: scatter(box, sizes, edit rng),
+    bodies: scatter(box, shares, edit rng),
     gauge,
-    has_halted: sizes.is_empty(),
+    has_halted: shares.is_empty(),
     leash: gauge.longest_leash,
   }
 
@@ -106,13 +100,13 @@ pub fn Run.has_ended(self) -> Bool { @has_halted or @scale >= @gauge.last_scale 
 
 // Plays one more round.
 pub fn Run.advance(edit self, box: Container) {
-  require 0 <= @collisions <= @gauge.rules.collision_budget
+  require 0 <= @collisions <= @gauge.options.collision_budget
 
   claim @bodies.size == old @bodies.size and identical(@gauge, old @gauge)
-  claim 0 <= @collisions <= @gauge.rules.collision_budget
+  claim 0 <= @collisions <= @gauge.options.collision_budget
 
   // With budget to spare, it only halts when it has stalled.
-  claim if @has_halted and @collisions < @gauge.rules.collision_budget {
+  claim if @has_halted and @collisions < @gauge.options.collision_budget {
     last Gauge.has_stalled returned true
   }
 
@@ -123,7 +117,7 @@ pub fn Run.advance(edit self, box: Container) {
     last Gauge.plan returned planned and identical(plan, planned)
   }
 
-  budget = @gauge.rules.collision_budget
+  budget = @gauge.options.collision_budget
   is_settling = @last_round is some((last_plan, last_report))
     and @gauge.flew_less_than(@gauge.settling_flight, last_plan, last_report)
   plan = @gauge.plan(@scale, is_settling, @leash, budget - @collisions)
@@ -141,16 +135,16 @@ pub fn Run.advance(edit self, box: Container) {
 
 // Lets the grains swell on by this much of the scale, unless they've halted.
 pub fn Run.extend(edit self, box: Container, extra_scale: F64, is_hurried: Bool) {
-  claim identical(@gauge.rules, old @gauge.rules)
+  claim identical(@gauge.options, old @gauge.options)
 
   @gauge = @gauge.extended(box, extra_scale, is_hurried)
 }
 
-fn scatter(box: Container, sizes: [F64], edit rng: Rng) -> List<Body> {
-  sizes.map(size => Body {
+fn scatter(box: Container, shares: [F64], edit rng: Rng) -> List<Body> {
+  shares.map(share => Body {
     center: random_place(box, edit rng),
     velocity: container.point_by(box, _ => rng.normal()),
-    size,
+    share,
   })
 }
 
@@ -187,7 +181,7 @@ fn reset_temperature(box: Container, edit bodies: [Body]) {
 
 // The measures of one run, by which its rounds are planned and judged.
 pub type Gauge {
-  pub readonly rules: Rules,
+  pub readonly options: Options,
   grain_count: Size,
   // The mean grain's diameter at a scale of 1.
   mean_diameter: F64,
@@ -201,33 +195,33 @@ pub type Gauge {
   shortest_flight: F64,
 }
 
-fn Gauge.new(box: Container, sizes: [F64], rules: Rules) -> Gauge {
-  filling = filling_scale(box, sizes)
-  spacing = container.edge_of(box, box.volume() / F64(sizes.size))
+fn Gauge.new(box: Container, shares: [F64], options: Options) -> Gauge {
+  filling = filling_scale(box, shares)
+  spacing = container.edge_of(box, box.volume() / F64(shares.size))
   mean_radius = spacing / container.edge_of(box, container.grain_volume(box, filling))
 
   // This aims a hair beyond the target, so that rounding can't leave the density below it.
-  target_scale = filling * container.edge_of(box, rules.target_density else 1.0) * (1.0 + 1e-14)
+  target_scale = filling * container.edge_of(box, options.target_density else 1.0) * (1.0 + 1e-14)
   last_scale = min(target_scale, spanning_scale(box))
 
   // A lone grain has nothing to settle among, and may have nothing to hit.
-  dilute_scale = if sizes.size == 1 {
+  dilute_scale = if shares.size == 1 {
     filling
   } else {
     filling * container.edge_of(box, dilute_density)
   }
 
   Gauge {
-    rules,
-    grain_count: sizes.size,
+    options,
+    grain_count: shares.size,
     mean_diameter: 2.0 * mean_radius,
     brisk_scale: min(dilute_scale, last_scale),
     last_scale,
-    settling_flight: max(tight_flight, rules.jam_gap),
+    settling_flight: max(tight_flight, options.jam_gap),
     longest_leash: longest_leash * min(spacing, container.shortest_side(box)),
     shortest_leash: shortest_leash * container.longest_side(box),
     // If only a few grains jam, their flights are shorter than the average by up to this root.
-    shortest_flight: shortest_flight * container.longest_side(box) * F64(sizes.size).sqrt(),
+    shortest_flight: shortest_flight * container.longest_side(box) * F64(shares.size).sqrt(),
   }
 }
 
@@ -240,15 +234,15 @@ fn Gauge.extended(self, box: Container, extra_scale: F64, is_hurried: Bool) -> G
     ..self,
     brisk_scale: min(@brisk_scale + extra_scale, last_scale),
     last_scale,
-    settling_flight: if is_hurried { @rules.jam_gap } else { @settling_flight },
+    settling_flight: if is_hurried { @options.jam_gap } else { @settling_flight },
   }
 }
 
 fn Gauge.plan(self, scale: F64, is_settling: Bool, leash: F64, collisions_left: Int) -> Plan {
   spec asked_speed = if is_settling {
-    min(@rules.speed, @rules.settling_speed)
+    min(@options.growth_speed, @options.settling_speed)
   } else {
-    @rules.speed
+    @options.growth_speed
   }
 
   spec is_as_asked = identical(result.rate, asked_speed / @mean_diameter)
@@ -278,9 +272,14 @@ fn Gauge.plan(self, scale: F64, is_settling: Bool, leash: F64, collisions_left: 
   }
 }
 
-// Returns how fast the scale, which is the largest grain's radius, is to grow.
+// Returns how fast the scale is to grow.
 fn Gauge.rate(self, scale: F64, is_settling: Bool) -> F64 {
-  speed = if is_settling { min(@rules.speed, @rules.settling_speed) } else { @rules.speed }
+  speed = if is_settling {
+    min(@options.growth_speed, @options.settling_speed)
+  } else {
+    @options.growth_speed
+  }
+
   asked = speed / @mean_diameter
   if scale < @brisk_scale { max(asked, brisk_speed / 2.0) } else { asked }
 }
@@ -317,7 +316,7 @@ fn Gauge.has_stalled(self, plan: Plan, report: Report, is_settling: Bool) -> Boo
   }
 
   if @scale_after(plan, report) == plan.scale { return true }
-  is_settling and report.reached_collision_limit and @flew_less_than(@rules.jam_gap, plan, report)
+  is_settling and report.reached_collision_limit and @flew_less_than(@options.jam_gap, plan, report)
 }
 
 // The leash tightens as the grains are hemmed in, and loosens if it keeps cutting rounds short.
