@@ -13,6 +13,7 @@ import ./analysis/rattlers
 import ./geometry/clearance
 import ./geometry/container
 import ./geometry/pairs { Sphere }
+import ./geometry/scales
 import ./request
 import ./simulation/grid
 import ./simulation/swelling { Run }
@@ -159,7 +160,8 @@ pub fn pack(sizes: [F64], box: Container, edit rng: Rng, options: Options = Opti
 
   // A step that would be too coarse however large the grains grew is refused without a run.
   if options.grid_step is some(step) {
-    request.check_step(step, shares, swelling.greatest_scale(box, shares, options), :greatest_size)
+    greatest = scales.greatest(box, scales.filling(box, shares), options.target_density)
+    request.check_step(step, shares, greatest, :greatest_size)
   }
 
   var run = swelling.swell(box, shares, options, edit rng)
@@ -213,6 +215,6 @@ fn outcome_of(box: Container, run: Run, filled: F64, options: Options) -> Outcom
 
 // A run that has spent its budget says so, unless there was no growing left to do.
 fn is_out_of_budget(box: Container, run: Run, options: Options) -> Bool {
-  could_grow = not (run.bodies.is_empty() or run.scale >= swelling.spanning_scale(box))
+  could_grow = not (run.bodies.is_empty() or run.scale >= scales.spanning(box))
   run.collisions == options.collision_budget and could_grow
 }

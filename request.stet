@@ -1,7 +1,7 @@
 // What a caller can ask for, and what's refused.
 
 import ./geometry/container { Container }
-import ./simulation/swelling
+import ./geometry/scales
 
 // Lengths and speeds are multiplied together four at a time, and the products have to fit a float.
 const least_measure = 1e-50
@@ -140,7 +140,7 @@ pub fn shares_of_largest(sizes: [F64], box: Container) -> List<F64> fails Proble
 
   largest = sizes.max() else return []
   shares = sizes.map(size => size / largest)
-  widest = 2.0 * min(swelling.spanning_scale(box), swelling.filling_scale(box, shares))
+  widest = 2.0 * min(scales.spanning(box), scales.filling(box, shares))
   finest = finest_grain_in_boxes * container.longest_side(box)
   if shares.find_where(share => share * widest < finest) is some(at) { fail :grain_too_fine(at) }
   shares

@@ -1,15 +1,14 @@
 // The Lubachevsky-Stillinger method: scatters points, and plays rounds of collisions as they swell.
 //
 // Speeds are measured against the grains' thermal speed, which is set back to 1 along each axis
-// before each round. The "mean grain" is one with the average volume. A grain's "share" is its size
-// over the largest size, and the "scale" is the largest grain's radius.
+// before each round. The "mean grain" is one with the average volume.
 
-import math { tau }
 import random { Rng }
-import vectors { vec3 }
-import ../geometry/container { Container, Point }
+import ../geometry/container { Container }
+import ../geometry/scales
 import ../request { Options }
 import ./round { Body, Plan, Report }
+import ./scatter
 
 // A full round has this many collisions for each grain, and a few more so that a handful of grains
 // can't seem jammed by chance.
@@ -37,10 +36,6 @@ const shortest_leash = 1e-12
 // sink into each other, so they count as jammed.
 const shortest_flight = 1e-15
 
-// A grain starts at least this share of the diameter from a curved wall, so that rounding can't put
-// it on the wall.
-const starting_gap = 1e-14
-
 // Grains that are swelling, or have finished. Grain i has the radius `bodies[i].share * scale`.
 pub type Run {
   pub bodies: List<Body>,
@@ -52,20 +47,6 @@ pub type Run {
   has_halted: Bool,
   leash: F64,
   last_round: (Plan, Report)? = none,
-}
-
-// Returns the scale at which the largest grain spans the box, and so can grow no more.
-pub fn spanning_scale(box: Container) -> F64 { container.shortest_side(box) / 2.0 }
-
-// Returns the scale at which the grains' total volume would equal the open volume.
-pub fn filling_scale(box: Container, shares: [F64]) -> F64 {
-  volume = math.exact_sum(shares.map(share => container.grain_volume(box, share)))
-  container.edge_of(box, box.volume() / volume)
-}
-
-// Returns the scale that a run gives if neither a jam nor its budget stops it sooner.
-pub fn greatest_scale(box: Container, shares: [F64], options: Options) -> F64 {
-  Gauge(box, shares, options).last_scale
 }
 
 // Swells the grains until they reach the target, span the container, stall or run out of budget.
@@ -86,7 +67,7 @@ pub fn swell(box: Container, shares: [F64], options: Options, edit rng: Rng) -> 
 
   gauge = Gauge(box, shares, options)
   var run = Run {
-    bodies: scatter(box, shares, edit rng),
+    bodies: scatter.points(box, shares, edit rng),
     gauge,
     has_halted: shares.is_empty(),
     leash: gauge.longest_leash,
@@ -140,38 +121,6 @@ pub fn Run.extend(edit self, box: Container, extra_scale: F64, is_hurried: Bool)
   @gauge = @gauge.extended(box, extra_scale, is_hurried)
 }
 
-fn scatter(box: Container, shares: [F64], edit rng: Rng) -> List<Body> {
-  shares.map(share => Body {
-    center: random_place(box, edit rng),
-    velocity: container.point_by(box, _ => rng.normal()),
-    share,
-  })
-}
-
-// Every place that's open to the grains is as likely as any other.
-fn random_place(box: Container, edit rng: Rng) -> Point {
-  if box.shape is :box {
-    return container.point_by(box, axis => float_above_zero(edit rng) * box.side(axis).length)
-  }
-
-  (middle, gap) = (container.outer_radius(box), starting_gap * box.x.length)
-  (inner, outer) = (container.core_radius(box) + gap, middle - gap)
-  off_axis = (inner * inner + rng.float() * (outer - inner) * (outer + inner)).sqrt()
-  angle = tau * rng.float()
-  z = if box.z is some(side) { float_above_zero(edit rng) * side.length } else { 0.0 }
-  vec3(middle + off_axis * angle.cos(), middle + off_axis * angle.sin(), z)
-}
-
-// A grain that started on a wall could hit it at once, before it had any size.
-fn float_above_zero(edit rng: Rng) -> F64 {
-  claim result > 0.0
-
-  loop {
-    drawn = rng.float()
-    if drawn > 0.0 { return drawn }
-  }
-}
-
 // Takes out the heat that growth has put in.
 fn reset_temperature(box: Container, edit bodies: [Body]) {
   energy = bodies.sum(body => body.velocity.length_squared())
@@ -196,13 +145,10 @@ pub type Gauge {
 }
 
 fn Gauge.new(box: Container, shares: [F64], options: Options) -> Gauge {
-  filling = filling_scale(box, shares)
+  filling = scales.filling(box, shares)
+  last_scale = scales.greatest(box, filling, options.target_density)
   spacing = container.edge_of(box, box.volume() / F64(shares.size))
   mean_radius = spacing / container.edge_of(box, container.grain_volume(box, filling))
-
-  // This aims a hair beyond the target, so that rounding can't leave the density below it.
-  target_scale = filling * container.edge_of(box, options.target_density else 1.0) * (1.0 + 1e-14)
-  last_scale = min(target_scale, spanning_scale(box))
 
   // A lone grain has nothing to settle among, and may have nothing to hit.
   dilute_scale = if shares.size == 1 {
@@ -229,7 +175,7 @@ fn Gauge.new(box: Container, shares: [F64], options: Options) -> Gauge {
 // ages at a slow speed that it never needed before. Grains that are hurried keep their full speed
 // until they seem jammed, and only settle then, before they're judged.
 fn Gauge.extended(self, box: Container, extra_scale: F64, is_hurried: Bool) -> Gauge {
-  last_scale = min(@last_scale + extra_scale, spanning_scale(box))
+  last_scale = min(@last_scale + extra_scale, scales.spanning(box))
   Gauge {
     ..self,
     brisk_scale: min(@brisk_scale + extra_scale, last_scale),

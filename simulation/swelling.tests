@@ -1,5 +1,6 @@
 import math { pi }
 import random
+import ../geometry/container
 
 const brisk = Options {
   growth_speed: 0.03,
