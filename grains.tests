@@ -2,33 +2,17 @@ import math { pi }
 import random
 import vectors { vec3 }
 import ./geometry/samples
-import ./tests/brute_force { expect_no_overlap, expect_rules_hold }
-
-const square = Container.rectangle(1.0, 1.0, :solid)
-
-fn packed(sizes: [F64], box: Container, options: Options = Options {}, seed: Int = 1) -> Packing {
-  var rng = random.new(seed)
-  pack(sizes, box, edit rng, options)
-}
-
-fn random_options(edit rng: Rng) -> Options {
-  Options {
-    growth_speed: [0.02, 0.1, 1.0, 100.0][rng.below(4)],
-    settling_speed: [0.001, 0.1, 100.0][rng.below(3)],
-    target_density: if rng.chance(0.5) { 1.0 - rng.float() } else { none },
-    collision_budget: [0, 1, 200, 5_000][rng.below(4)],
-    jam_gap: [1e-12, 1e-8, 1e-3, 0.9][rng.below(4)],
-    contact_gap: [1e-5, 0.01, 0.9][rng.below(3)],
-  }
+import ./tests/brute_force
+import ./tests/requests {
+  checked, equal, expect_end, middle, packed, random_grains, random_options, smallest_diameter,
+  square,
 }
 
 test "any request is packed by the rules" (seed: u32) {
   var rng = random.new(seed)
-  box = samples.random_container(each(samples.Kind.all), edit rng)
-  count = rng.below(16)
-  sizes = samples.random_sizes(edit rng, count)
+  (sizes, box) = random_grains(edit rng, fewest: 0, most: 15)
   options = random_options(edit rng)
-  expect_rules_hold(pack(sizes, box, edit rng, options), sizes, box, options)
+  _ = checked(sizes, box, options, seed)
 }
 
 test "the extremes of each range are packed by the rules" {
@@ -47,7 +31,7 @@ test "the extremes of each range are packed by the rules" {
     Options { target_density: 1e-300 },
   )
 
-  expect_rules_hold(packed(sizes, box, options), sizes, box, options)
+  _ = checked(sizes, box, options)
 }
 
 // Such a run used to go on swelling while every move was rounded away, until grains overlapped.
@@ -63,7 +47,7 @@ test "a jam gap that's finer than rounding still ends the run" {
 
   packing = packed(sizes, box, options)
   expect packing.outcome == :stopped_gaining
-  expect_no_overlap(packing.grains, box, packing.tolerance)
+  brute_force.expect_no_overlap(packing.grains, box, packing.tolerance)
 }
 
 test "growth that's too slow to change a radius stops, with no budget" {
@@ -109,9 +93,7 @@ test "a budget that's just enough reaches the target, and one less doesn't" {
 
 test "a run has stopped gaining only if more budget would change nothing" (seed: u32) {
   var rng = random.new(seed)
-  box = samples.random_container(each(samples.Kind.all), edit rng)
-  count = 1 + rng.below(4)
-  sizes = samples.random_sizes(edit rng, count)
+  (sizes, box) = random_grains(edit rng, fewest: 1, most: 4)
   options = Options { growth_speed: [1e-30, 0.1, 100.0][rng.below(3)], settling_speed: 0.1 }
   free = packed(sizes, box, options, seed)
   expect free.outcome == :stopped_gaining
@@ -157,9 +139,7 @@ test "the contact gap decides which grains are held, and moves none of them" {
 
   // These are 1% short of touching, so only a wide gap holds them.
   options = Options { target_density: pi / 4.0 * 0.99 * 0.99, contact_gap }
-  slack = packed(sizes, square, options)
-  expect slack.rattlers.size == if contact_gap == 1.0 { 0 } else { 4 }
-  expect_rules_hold(slack, sizes, square, options)
+  expect checked(sizes, square, options).rattlers.size == if contact_gap == 1.0 { 0 } else { 4 }
 }
 
 // Maxwell's count says that a rigid frame needs more contacts than it has ways to move.
@@ -169,8 +149,7 @@ test "even fast growth settles into a frame that's rigid" {
   box = each(Container.rectangle(1.0, 1.0, walls), Container.cuboid(1.0, 1.0, 1.0, walls))
   sizes = List.filled_by(20, at => 1.0 + F64(at) / 40.0)
   options = Options { growth_speed: 0.1 }
-  packing = packed(sizes, box, options)
-  expect_rules_hold(packing, sizes, box, options)
+  packing = checked(sizes, box, options)
 
   loose = packing.rattlers
   held_count = sizes.size - loose.size
@@ -248,7 +227,7 @@ test "grains widen at the growth speed, however slow" {
     Container.rectangle(1.0, 1.0, :wraparound),
     Container.cuboid(1.0, 1.0, 1.0, :wraparound),
   )
-  sizes = List.filled(100, 1.0)
+  sizes = equal(100)
   early = packed(sizes, box, Options { growth_speed: speed, collision_budget: 200 })
   late = packed(sizes, box, Options { growth_speed: speed, collision_budget: 1_200 })
 
@@ -269,7 +248,7 @@ test "the short flights of very fast growth aren't mistaken for a jam" {
   speed = each(1e3, 1e12, 1e50)
   options = Options { growth_speed: speed, settling_speed: speed, target_density: 0.7 }
   box = Container.rectangle(1.0, 1.0, :wraparound)
-  sizes = List.filled(50, 1.0)
+  sizes = equal(50)
   expect packed(sizes, box, options).outcome == :reached_target
 
   // A run that gave up early would leave hardly any grains touching.
@@ -279,7 +258,7 @@ test "the short flights of very fast growth aren't mistaken for a jam" {
 
 test "grains start all over the box" {
   box = Container.cuboid(1.0, 3.0, 9.0, each(:solid, :wraparound))
-  packing = packed(List.filled(1_000, 1.0), box, Options { collision_budget: 0 })
+  packing = packed(equal(1_000), box, Options { collision_budget: 0 })
   for axis in 0..3 {
     for quarter in 0..4 {
       count = packing.grains.count(
@@ -294,7 +273,7 @@ test "grains start all over the box" {
 test "grains start evenly all through a cylinder" {
   core: F64? = each(none, 6.0)
   box = Container.cylinder(10.0, 30.0, each(:solid, :wraparound), core)
-  packing = packed(List.filled(1_000, 1.0), box, Options { collision_budget: 0 })
+  packing = packed(equal(1_000), box, Options { collision_budget: 0 })
 
   // Each is the share of the open space that's further in, further round, or lower.
   inner = (core else 0.0).powi(2) / 4.0
@@ -334,7 +313,7 @@ test "a jam leaves gaps of about the jam gap" {
 }
 
 test "a high settling speed can stop short of a jam, and a finer jam gap goes on" {
-  (sizes, options) = (List.filled(7, 1.0), Options { growth_speed: 1.0, settling_speed: 1.0 })
+  (sizes, options) = (equal(7), Options { growth_speed: 1.0, settling_speed: 1.0 })
   early = packed(sizes, square, options, 5208)
   expect early.outcome == :stopped_gaining and early.density.is_near(0.611, 0.001)
   expect packed(sizes, square, Options { ..options, jam_gap: 1e-14 }, 5208).density
@@ -342,7 +321,7 @@ test "a high settling speed can stop short of a jam, and a finer jam gap goes on
 }
 
 test "such an early stop can lose a target, and a finer jam gap reaches it" {
-  sizes = List.filled(8, 10.0) + List.filled(80, 1.0)
+  sizes = List.filled(8, 10.0) + equal(80)
   box = Container { ..square, x: Side { length: 1.0, walls: :wraparound } }
   options = Options { growth_speed: 1.0, settling_speed: 0.1, target_density: 0.78 }
   early = packed(sizes, box, options, 3_000_660)
@@ -365,9 +344,9 @@ test "a random number of exactly 0 doesn't start a grain on a wall" {
     Container.cylinder(1.0, 1.0, :solid, core: 0.3),
   )
 
-  sizes = List.filled(each(1, 3), 1.0)
+  sizes = equal(each(1, 3))
   options = Options { collision_budget: 0 }
-  expect_rules_hold(packed(sizes, box, options, seed), sizes, box, options)
+  _ = checked(sizes, box, options, seed)
 }
 
 // The collisions are chaotic, so a change to one rounding would give other numbers.
@@ -400,7 +379,7 @@ test "a seed gives the packing that it always has in a round container, or at a 
 
 test "a core that's out of range, or isn't narrower than its container, is refused" {
   core = each(10.0, 12.0, 0.0, -1.0, 9e-51, F64.nan(), F64.infinity())
-  sizes = List.filled(each(0, 1), 1.0)
+  sizes = equal(each(0, 1))
   expect packed(sizes, Container.dish(10.0, core)) fails :bad_core
   expect packed(sizes, Container.cylinder(10.0, 20.0, :solid, core)) fails :bad_core
 }
@@ -441,46 +420,34 @@ test "a ring that's only a rounding wide has no room for a grain" {
   expect packed([1.0], Container.dish(1.0, core: 1.0 - 1e-16)) fails :grain_too_fine(0)
 }
 
-// The middle of a dish of diameter 10.
-const middle = vec3(5.0, 5.0, 0.0)
-
-// Packs equal grains until they stop gaining, which has to be at this radius and density.
-fn jammed_equal(count: Size, box: Container, seed: Int, radius: F64, density: F64) -> Packing {
-  sizes = List.filled(count, 1.0)
-  packing = packed(sizes, box, Options {}, seed)
-  expect_rules_hold(packing, sizes, box, Options {})
-  expect packing.outcome == :stopped_gaining
-  expect packing.largest_radius.is_near(radius, 1e-5) and packing.density.is_near(density, 1e-5)
-  packing
-}
-
 fn grains_touching(packing: Packing, wall: Wall) -> List<Int> {
   packing.wall_contacts.filter(contact => contact.wall == wall).map(contact => contact.grain)
 }
 
 test "one disk fills a dish, and is held all the way round" {
-  packing = jammed_equal(1, Container.dish(10.0), each(0..20), 5.0, 1.0)
+  packing = checked(equal(1), Container.dish(10.0), seed: each(0..20))
+  expect_end(packing, :stopped_gaining, 5.0, density: 1.0)
   expect (packing.grains[0].center - middle).length() < 1e-5
   expect packing.wall_contacts.size == 1 and packing.rattlers == []
   expect packing.tolerance.is_near(1e-11, 1e-26)
 }
 
 test "two equal disks jam in a dish, and its curve holds them" {
-  packing = jammed_equal(2, Container.dish(10.0), each(0..3), 2.5, 0.5)
+  packing = checked(equal(2), Container.dish(10.0), seed: each(0..3))
+  expect_end(packing, :stopped_gaining, 2.5, density: 0.5)
   expect packing.contacts.size == 1 and packing.wall_contacts.size == 2
   expect packing.rattlers == []
 }
 
 test "two disks jam across a dish, and a third rattles beside them" {
-  (sizes, box) = ([4.0, 2.0, 1.0], Container.dish(9.0))
-  packing = packed(sizes, box, Options {}, each(0..3))
-  expect_rules_hold(packing, sizes, box, Options {})
-  expect packing.outcome == :stopped_gaining and packing.largest_radius.is_near(3.0, 1e-5)
+  packing = checked([4.0, 2.0, 1.0], Container.dish(9.0), seed: each(0..3))
+  expect_end(packing, :stopped_gaining, 3.0)
   expect packing.rattlers == [2]
 }
 
 test "three disks in a dish hold each other against its wall" {
-  packing = jammed_equal(3, Container.dish(10.0), each(0..3), 2.320508, 0.646171)
+  packing = checked(equal(3), Container.dish(10.0), seed: each(0..3))
+  expect_end(packing, :stopped_gaining, 2.320508, density: 0.646171)
   expect packing.contacts.size == 3 and grains_touching(packing, :outer) == [0, 1, 2]
   expect packing.rattlers == []
   for WallContact { grain, direction, .. } in packing.wall_contacts {
@@ -489,7 +456,8 @@ test "three disks in a dish hold each other against its wall" {
 }
 
 test "twelve disks span a ring, and are free to go round it" {
-  packing = jammed_equal(12, Container.dish(10.0, core: 6.0), each(0..3), 1.0, 0.75)
+  packing = checked(equal(12), Container.dish(10.0, core: 6.0), seed: each(0..3))
+  expect_end(packing, :stopped_gaining, 1.0, density: 0.75)
   all = List.filled_by(12, at => at)
   expect grains_touching(packing, :outer) == all and grains_touching(packing, :core) == all
   expect packing.rattlers == all
@@ -505,37 +473,41 @@ test "three grains that span a ring are free to go round it, even between two en
     (Container.cylinder(10.0, 2.0, :solid, core: 6.0), 0.125, 4),
   )
 
-  packing = jammed_equal(3, box, each(0..3), 1.0, density)
+  packing = checked(equal(3), box, seed: each(0..3))
+  expect_end(packing, :stopped_gaining, 1.0, density)
   expect packing.wall_contacts.size == 3 * walls_each and packing.rattlers == [0, 1, 2]
 }
 
 test "thirteen disks in that ring jam against its outer wall" {
-  packing = jammed_equal(13, Container.dish(10.0, core: 6.0), each(0..3), 0.965515, 0.757429)
+  packing = checked(equal(13), Container.dish(10.0, core: 6.0), seed: each(0..3))
+  expect_end(packing, :stopped_gaining, 0.965515, density: 0.757429)
   expect packing.contacts.size == 13 and grains_touching(packing, :outer).size == 13
   expect grains_touching(packing, :core) == [] and packing.rattlers == []
 }
 
 test "five balls as wide as a cylinder are free to slide along it" {
-  packing = jammed_equal(5, Container.cylinder(1.0, 10.0, :solid), each(0..3), 0.5, 0.333333)
+  packing = checked(equal(5), Container.cylinder(1.0, 10.0, :solid), seed: each(0..3))
+  expect_end(packing, :stopped_gaining, 0.5, density: 0.333333)
   expect grains_touching(packing, :outer) == [0, 1, 2, 3, 4]
   expect packing.rattlers == [0, 1, 2, 3, 4]
 }
 
 test "balls that fill a cylinder from end to end are held" {
-  packing = jammed_equal(3, Container.cylinder(1.0, 3.0, :solid), each(0..3), 0.5, 0.666667)
+  packing = checked(equal(3), Container.cylinder(1.0, 3.0, :solid), seed: each(0..3))
+  expect_end(packing, :stopped_gaining, 0.5, density: 0.666667)
   expect packing.rattlers == []
 }
 
 test "ten balls jam in a zigzag from end to end of a tube, and its curve holds them" {
-  packing = jammed_equal(10, Container.cylinder(10.0, 80.0, :solid), each(1, 2), 4.091846, 0.456737)
+  packing = checked(equal(10), Container.cylinder(10.0, 80.0, :solid), seed: each(1, 2))
+  expect_end(packing, :stopped_gaining, 4.091846, density: 0.456737)
   expect packing.contacts.size == 9 and packing.wall_contacts.size == 12
   expect packing.rattlers == []
 }
 
 test "ten balls jam in a zigzag round an endless tube, and its curve holds them" {
-  (sizes, box) = (List.filled(10, 1.0), Container.cylinder(10.0, 80.0, :wraparound))
-  packing = packed(sizes, box)
-  expect_rules_hold(packing, sizes, box, Options {})
+  (sizes, box) = (equal(10), Container.cylinder(10.0, 80.0, :wraparound))
+  packing = checked(sizes, box)
   expect packing.outcome == :stopped_gaining and packing.contacts.size == 10
   expect packing.rattlers == []
 }
@@ -546,9 +518,8 @@ test "no ball of a jammed zigzag is loose, in a tube from 1.1 to 1.8 balls wide"
   ends: Walls = each(:solid, :wraparound)
   rise = (1.0 - (width - 1.0).powi(2)).sqrt()
   height = if ends is :solid { 1.0 + F64(count - 1) * rise } else { F64(count) * rise }
-  (sizes, box) = (List.filled(count, 1.0), Container.cylinder(width, height, ends))
-  packing = packed(sizes, box)
-  expect_rules_hold(packing, sizes, box, Options {})
+  (sizes, box) = (equal(count), Container.cylinder(width, height, ends))
+  packing = checked(sizes, box)
   expect packing.outcome == :stopped_gaining and packing.rattlers == []
 }
 
@@ -565,25 +536,18 @@ test "a few grains that jam in a narrow round container are judged by the rules"
     contact_gap: [1e-3, 0.1][rng.below(2)],
   }
 
-  expect_rules_hold(pack(sizes, box, edit rng, options), sizes, box, options)
-}
-
-fn smallest_diameter(packing: Packing) -> F64 {
-  2.0 * (packing.grains.map(grain => grain.radius).min() else panic("there are no grains"))
+  _ = checked(sizes, box, options, seed)
 }
 
 test "any request is packed by the rules on a grid, and a fine one costs little" (seed: u32) {
   var rng = random.new(seed)
-  box = samples.random_container(each(samples.Kind.all), edit rng)
-  count = 1 + rng.below(15)
-  sizes = samples.random_sizes(edit rng, count)
+  (sizes, box) = random_grains(edit rng, fewest: 1, most: 15)
   plain_options = random_options(edit rng)
   plain = packed(sizes, box, plain_options, seed)
 
   share = [0.0199, 0.01, 0.99e-4, 1e-9, 1e-16, 1e-30][rng.below(6)]
   options = Options { ..plain_options, grid_step: share * smallest_diameter(plain) }
-  packing = packed(sizes, box, options, seed)
-  expect_rules_hold(packing, sizes, box, options)
+  packing = checked(sizes, box, options, seed)
   expect 0.9 * plain.density <= packing.density <= plain.density
   if share < 1e-4 { expect packing.density.is_near(plain.density, 0.001) }
 }
@@ -597,14 +561,13 @@ test "the finest grid step is kept to in the smallest and the largest containers
   )
 
   (sizes, options) = ([2.0, 1.0, 1.0], Options { target_density: 0.03, grid_step: 1e-50 })
-  packing = packed(sizes, box, options)
-  expect_rules_hold(packing, sizes, box, options)
+  packing = checked(sizes, box, options)
   expect packing.outcome == :reached_target
 }
 
 test "a grid step that's out of range is refused" {
   grid_step = each(0.0, -0.01, 1e-60, 2e50, F64.infinity(), F64.nan())
-  expect packed(List.filled(each(0, 1), 1.0), square, Options { grid_step }) fails :bad_grid_step
+  expect packed(equal(each(0, 1)), square, Options { grid_step }) fails :bad_grid_step
 }
 
 test "a grid step is too coarse just above a fiftieth of the smallest grain, however a run ends" {
@@ -643,14 +606,14 @@ fn refusal(sizes: [F64], box: Container, options: Options, seed: Int) -> StepLim
 }
 
 test "a step that's too coarse for a jam is refused with the coarsest that would do" {
-  (sizes, box, seed) = (List.filled(4, 1.0), Container.rectangle(4.0, 4.0, :solid), each(0..5))
+  (sizes, box, seed) = (equal(4), Container.rectangle(4.0, 4.0, :solid), each(0..5))
   limit = refusal(sizes, box, Options { grid_step: 0.042 }, seed)
   expect limit.coarsest.is_near(0.04, 1e-5) and limit.set_by == :stopped_gaining
   expect packed(sizes, box, Options { grid_step: limit.coarsest }, seed) succeeds
 }
 
 test "a step that's refused without a run gets the limit for the largest that grains could be" {
-  (sizes, box) = (List.filled(4, 1.0), Container.rectangle(4.0, 4.0, :solid))
+  (sizes, box) = (equal(4), Container.rectangle(4.0, 4.0, :solid))
   options = Options { grid_step: 0.05, collision_budget: each(0, 1_000_000) }
   limit = refusal(sizes, box, options, 1)
   expect limit.coarsest.is_near(0.045135, 1e-6) and limit.set_by == :greatest_size
@@ -661,7 +624,7 @@ test "a step that's refused without a run gets the limit for the largest that gr
 }
 
 test "a step that's too coarse because the budget ended the run is refused with that reason" {
-  (sizes, box) = (List.filled(100, 1.0), Container.rectangle(10.0, 10.0, :solid))
+  (sizes, box) = (equal(100), Container.rectangle(10.0, 10.0, :solid))
   options = Options { collision_budget: 20, grid_step: 0.01 }
   limit = refusal(sizes, box, options, 1)
   expect limit.coarsest.is_near(0.001627, 1e-6) and limit.set_by == :out_of_budget
@@ -672,9 +635,7 @@ test "a step that's too coarse because the budget ended the run is refused with 
 
 test "any refusal of a step leads to the coarsest that's allowed" (seed: u32) {
   var rng = random.new(seed)
-  box = samples.random_container(each(samples.Kind.all), edit rng)
-  count = 1 + rng.below(15)
-  sizes = samples.random_sizes(edit rng, count)
+  (sizes, box) = random_grains(edit rng, fewest: 1, most: 15)
   options = random_options(edit rng)
   plain = packed(sizes, box, options, seed)
   allowed = smallest_diameter(plain) / 50.0
@@ -708,30 +669,18 @@ test "no sizes give an empty container on any grid" {
   expect packing.outcome == :stopped_gaining
 }
 
-// Packs grains on a grid, which has to end with this outcome and this largest radius.
-fn packed_on_grid(
-  sizes: [F64],
-  box: Container,
-  options: Options,
-  outcome: Outcome,
-  radius: F64,
-) -> Packing {
-  packing = packed(sizes, box, options, each(0..5))
-  expect_rules_hold(packing, sizes, box, options)
-  expect packing.outcome == outcome and packing.largest_radius.is_near(radius, 1e-5)
-  packing
-}
-
 test "one disk fills a square from the grid point in its middle" {
   box = Container.rectangle(10.0, 10.0, :solid)
-  packing = packed_on_grid([1.0], box, Options { grid_step: 0.01 }, :stopped_gaining, 5.0)
+  packing = checked([1.0], box, Options { grid_step: 0.01 }, each(0..5))
+  expect_end(packing, :stopped_gaining, 5.0)
   expect packing.grains[0].center == middle and packing.density.is_near(0.785398, 1e-5)
 }
 
 test "four disks on a grid hold each other in a square" {
   box = Container.rectangle(4.0, 4.0, :solid)
   options = Options { grid_step: 0.001 }
-  packing = packed_on_grid(List.filled(4, 1.0), box, options, :stopped_gaining, 1.0)
+  packing = checked(equal(4), box, options, each(0..5))
+  expect_end(packing, :stopped_gaining, 1.0)
   expect packing.grains.map(grain => (grain.center.x, grain.center.y)).sorted()
     == [(1.0, 1.0), (1.0, 3.0), (3.0, 1.0), (3.0, 3.0)]
   expect packing.contacts.size == 4 and packing.wall_contacts.size == 8 and packing.rattlers == []
@@ -739,52 +688,48 @@ test "four disks on a grid hold each other in a square" {
 
 test "one ball on a grid is held by a cylinder and its ends" {
   box = Container.cylinder(2.0, 2.0, :solid)
-  packing = packed_on_grid([1.0], box, Options { grid_step: 0.001 }, :stopped_gaining, 1.0)
+  packing = checked([1.0], box, Options { grid_step: 0.001 }, each(0..5))
+  expect_end(packing, :stopped_gaining, 1.0)
   expect packing.grains[0].center == vec3(1.0, 1.0, 1.0) and packing.density.is_near(0.666667, 1e-5)
   expect packing.wall_contacts.size == 3 and packing.rattlers == []
 }
 
 test "a thin gas is on the grid, whether it reaches its target or runs out of budget" {
-  (sizes, box) = (List.filled(100, 1.0), Container.rectangle(100.0, 100.0, :wraparound))
+  (sizes, box) = (equal(100), Container.rectangle(100.0, 100.0, :wraparound))
   options = Options { target_density: 0.05, grid_step: 0.000001 }
-  _ = packed_on_grid(sizes, box, options, :reached_target, 1.261566)
+  expect_end(checked(sizes, box, options, each(0..5)), :reached_target, 1.261566)
 
-  short_options = Options { ..options, collision_budget: 20 }
-  short = packed(sizes, box, short_options)
-  expect_rules_hold(short, sizes, box, short_options)
+  short = checked(sizes, box, Options { ..options, collision_budget: 20 })
   expect short.outcome == :out_of_budget and short.collisions == 20
 }
 
 test "a center goes to the grid point across a wraparound wall, if that's the nearest" {
   (seed, at, x, y) = each((16, 57, 0.0, 0.85), (42, 91, 3.92, 0.0))
   box = Container.rectangle(10.004, 10.004, :wraparound)
-  center = packed(List.filled(100, 1.0), box, Options { grid_step: 0.01 }, seed).grains[at].center
+  center = packed(equal(100), box, Options { grid_step: 0.01 }, seed).grains[at].center
   expect center.x.is_near(x, 1e-5) and center.y.is_near(y, 1e-5)
 }
 
 test "a cylinder's grid is counted from the origin, and not from its axis" {
-  sizes = List.filled(40, 1.0) + List.filled(10, 2.0)
+  sizes = equal(40) + List.filled(10, 2.0)
   box = Container.cylinder(100.0, 50.0, :wraparound, core: 20.0)
   options = Options { target_density: 0.02, grid_step: 0.00003 }
-  _ = packed_on_grid(sizes, box, options, :reached_target, 4.932424)
+  expect_end(checked(sizes, box, options, each(0..5)), :reached_target, 4.932424)
 }
 
 test "a run that spends its whole budget says so, if the grid stops its grains spanning the box" {
-  (sizes, box) = (List.filled(20, 1.0), Container.rectangle(1.0, 24.0, :wraparound))
+  (sizes, box) = (equal(20), Container.rectangle(1.0, 24.0, :wraparound))
   fast = Options { growth_speed: 1.0 }
   spent = Options { ..fast, collision_budget: packed(sizes, box, fast, 0).collisions }
   (grid_step, outcome) = each((1e-9, Outcome.stopped_gaining), (0.019, Outcome.out_of_budget))
   options = Options { ..spent, grid_step }
-  packing = packed(sizes, box, options, 0)
-  expect_rules_hold(packing, sizes, box, options)
+  packing = checked(sizes, box, options, 0)
   expect packing.outcome == outcome
 }
 
 test "a target that's within reach is reached on any grid" (seed: u32) {
   var rng = random.new(seed)
-  box = samples.random_container(each(samples.Kind.all), edit rng)
-  count = 1 + rng.below(15)
-  sizes = samples.random_sizes(edit rng, count)
+  (sizes, box) = random_grains(edit rng, fewest: 1, most: 15)
   fast = Options { growth_speed: 0.1, jam_gap: 1e-3 }
   jammed = packed(sizes, box, fast, seed)
   plain_options = Options { ..fast, target_density: (0.5 + 0.3 * rng.float()) * jammed.density }
@@ -792,26 +737,24 @@ test "a target that's within reach is reached on any grid" (seed: u32) {
 
   share = [0.0199, 0.01, 1e-3, 1e-16][rng.below(4)]
   options = Options { ..plain_options, grid_step: share * smallest_diameter(plain) }
-  packing = packed(sizes, box, options, seed)
-  expect_rules_hold(packing, sizes, box, options)
+  packing = checked(sizes, box, options, seed)
   expect packing.outcome == :reached_target and packing.density == plain.density
 }
 
 test "the growth that makes room for a grid is charged to the budget" {
-  (sizes, box) = (List.filled(100, 1.0), Container.cuboid(1.0, 1.0, 1.0, each(:solid, :wraparound)))
+  (sizes, box) = (equal(100), Container.cuboid(1.0, 1.0, 1.0, each(:solid, :wraparound)))
   plain = packed(sizes, box, Options { target_density: 0.45 })
   options = Options { target_density: 0.45, grid_step: smallest_diameter(plain) / 100.0 }
   free = packed(sizes, box, options)
   expect free.outcome == :reached_target and free.collisions > plain.collisions
 
-  short_options = Options { ..options, collision_budget: plain.collisions + each(0, 1) }
-  short = packed(sizes, box, short_options)
-  expect_rules_hold(short, sizes, box, short_options)
+  short =
+    checked(sizes, box, Options { ..options, collision_budget: plain.collisions + each(0, 1) })
   expect short.outcome == :out_of_budget
 }
 
 test "a target in the thin gas is soon reached on a grid, however slow the speed" {
-  (sizes, box) = (List.filled(2_000, 1.0), Container.rectangle(1.0, 1.0, :wraparound))
+  (sizes, box) = (equal(2_000), Container.rectangle(1.0, 1.0, :wraparound))
   (growth_speed, target_density) = each((1e-9, 0.05), (1e-30, 0.049))
   slow = Options { growth_speed, target_density, collision_budget: 10_000 }
 
@@ -837,9 +780,7 @@ fn with_settling_target(sizes: [F64], box: Container, options: Options, seed: In
 
 test "a fine grid takes about as long as none, however low the settling speed" (seed: u32) {
   var rng = random.new(seed)
-  box = samples.random_container(each(samples.Kind.all), edit rng)
-  count = 2 + rng.below(14)
-  sizes = samples.random_sizes(edit rng, count)
+  (sizes, box) = random_grains(edit rng, fewest: 2, most: 15)
   speeds = Options {
     growth_speed: [0.02, 0.1, 1.0][rng.below(3)],
     settling_speed: [1e-3, 1e-6, 1e-9][rng.below(3)],
@@ -855,13 +796,12 @@ test "a fine grid takes about as long as none, however low the settling speed" (
     collision_budget: plain.collisions * 3 / 2 + 5_000,
   }
 
-  packing = packed(sizes, box, options, seed)
-  expect_rules_hold(packing, sizes, box, options)
+  packing = checked(sizes, box, options, seed)
   expect packing.outcome != :out_of_budget
 }
 
 test "a fine grid soon reaches a target that has room to spare, at any settling speed" {
-  (sizes, box) = (List.filled(50, 1.0), Container.cuboid(1.0, 1.0, 1.0, each(:solid, :wraparound)))
+  (sizes, box) = (equal(50), Container.cuboid(1.0, 1.0, 1.0, each(:solid, :wraparound)))
   speeds = Options { growth_speed: each(0.1, 1.0), settling_speed: each(1e-3, 1e-6, 1e-50) }
   plain_options = with_settling_target(sizes, box, speeds, 1)
   plain = packed(sizes, box, plain_options)
@@ -871,14 +811,13 @@ test "a fine grid soon reaches a target that has room to spare, at any settling 
     collision_budget: plain.collisions * 3 / 2,
   }
 
-  packing = packed(sizes, box, options)
-  expect_rules_hold(packing, sizes, box, options)
+  packing = checked(sizes, box, options)
   expect packing.outcome == :reached_target
 }
 
 // Making that much room without settling would wedge some of these short of their target.
 test "a coarse grid's target near a jam is reached, even with very fast growth" {
-  (sizes, box) = (List.filled(30, 1.0), Container.cuboid(1.0, 1.0, 1.0, :wraparound))
+  (sizes, box) = (equal(30), Container.cuboid(1.0, 1.0, 1.0, :wraparound))
   (seed, fast) = (each(0..4), Options { growth_speed: 100.0, jam_gap: 1e-5 })
   jammed = packed(sizes, box, fast, seed)
   options = Options {
@@ -896,7 +835,7 @@ test "a target that only the grid puts out of reach isn't said to be reached" {
   plain_options = Options { target_density: 0.785 }
   expect packed([1.0], box, plain_options).outcome == :reached_target
   options = Options { ..plain_options, grid_step: 0.01 }
-  _ = packed_on_grid([1.0], box, options, :stopped_gaining, 5.0)
+  expect_end(checked([1.0], box, options, each(0..5)), :stopped_gaining, 5.0)
 }
 
 fn is_at(grain: Grain, x: F64, y: F64, z: F64) -> Bool {
@@ -904,7 +843,7 @@ fn is_at(grain: Grain, x: F64, y: F64, z: F64) -> Bool {
 }
 
 test "a seed gives the packing that it always has on a grid, even if making room spends the budget" {
-  (sizes, box) = (List.filled(100, 1.0), Container.cuboid(10.0, 10.0, 10.0, :solid))
+  (sizes, box) = (equal(100), Container.cuboid(10.0, 10.0, 10.0, :solid))
   plain = packed(sizes, box, Options { target_density: 0.45 })
   expect plain.outcome == :reached_target and plain.collisions == 37_843
   expect plain.largest_radius.is_near(1.024176, 1e-5)
@@ -920,7 +859,7 @@ test "a seed gives the packing that it always has on a grid, even if making room
 }
 
 test "a seed gives the packing that it always has on a grid around a core" {
-  sizes = List.filled(10, 2.0) + List.filled(40, 1.0)
+  sizes = List.filled(10, 2.0) + equal(40)
   box = Container.cylinder(10.0, 10.0, :wraparound, core: 2.0)
   packing = packed(sizes, box, Options { target_density: 0.5, grid_step: 0.01 })
   expect packing.outcome == :reached_target and packing.collisions == 20_077
@@ -929,19 +868,22 @@ test "a seed gives the packing that it always has on a grid around a core" {
 }
 
 test "two disks in a wraparound square meet on four sides, and hold each other" {
-  packing = jammed_equal(2, Container.rectangle(10.0, 10.0, :wraparound), 1, 3.535534, 0.785398)
+  packing = checked(equal(2), Container.rectangle(10.0, 10.0, :wraparound))
+  expect_end(packing, :stopped_gaining, 3.535534, density: 0.785398)
   expect packing.contacts.map(contact => (contact.first, contact.second)) == List.filled(4, (0, 1))
   expect packing.rattlers == []
 }
 
 test "two balls jam in opposite corners of a cylinder, and its curve holds them" {
-  packing = jammed_equal(2, Container.cylinder(10.0, 10.0, :solid), 1, 2.928932, 0.268013)
+  packing = checked(equal(2), Container.cylinder(10.0, 10.0, :solid))
+  expect_end(packing, :stopped_gaining, 2.928932, density: 0.268013)
   expect packing.contacts.size == 1 and packing.wall_contacts.size == 4
   expect packing.rattlers == []
 }
 
 test "seven disks jam round the wall of a dish, and an eighth rattles inside them" {
-  packing = jammed_equal(8, Container.dish(10.0), 1, 1.512967, 0.732502)
+  packing = checked(equal(8), Container.dish(10.0))
+  expect_end(packing, :stopped_gaining, 1.512967, density: 0.732502)
   expect packing.contacts.size == 7 and packing.wall_contacts.size == 7
   expect packing.rattlers.size == 1
 }
