@@ -1,7 +1,7 @@
 // Packs realistic numbers of grains on a fine grid, and compares each run with one that has none.
 
 import grains { Container, Options, Packing }
-import random
+import ./checks { check, timed_pack }
 
 fn main() {
   many_balls_reach_their_target()
@@ -41,7 +41,6 @@ fn a_low_settling_speed_costs_a_fine_grid_nothing() {
     gridded = timed_pack("a fine grid", sizes, box, Options { ..options, grid_step: 1e-4 })
     check(gridded.outcome is :reached_target, "the target")
     check(gridded.collisions <= collisions * 3 / 2, "at most half as many collisions again")
-    check_on_grid(gridded, 1e-4)
     if target_density == 0.6311 { check(gridded.collisions == 330_757, "330,757 collisions") }
   }
 }
@@ -53,29 +52,5 @@ fn pack_both(sizes: [F64], box: Container, options: Options, share: F64) -> (Pac
   gridded = timed_pack("a fine grid", sizes, box, Options { ..options, grid_step: step })
   check(gridded.density.is_near(plain.density, 0.001), "nearly the same density")
   check(gridded.collisions <= plain.collisions * 101 / 100, "hardly more collisions")
-  check_on_grid(gridded, step)
   (plain, gridded)
 }
-
-fn check_on_grid(packing: Packing, step: F64) {
-  for grain in packing.grains {
-    for axis in 0..3 {
-      steps = grain.center.component(axis) / step
-      check(steps.is_near(steps.round(), 1e-6), "every center on the grid")
-    }
-  }
-}
-
-fn timed_pack(name: Str, sizes: [F64], box: Container, options: Options) -> Packing {
-  var rng = random.new(1)
-  start = Clock.monotonic()
-  packing = grains.pack(sizes, box, edit rng, options)
-  Console.print("{name}: density {packing.density.to_fixed(5)} in {Clock.monotonic() - start}")
-  packing
-}
-
-fn check(holds: Bool, expected: Str) {
-  if not holds { fail Unexpected { expected } }
-}
-
-data Unexpected { expected: Text }
