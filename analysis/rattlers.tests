@@ -10,28 +10,32 @@ fn at_angle(angle: F64) -> Point { vec3(angle.cos(), angle.sin(), 0.0) }
 
 fn at_degrees(angles: [F64]) -> List<Point> { angles.map(angle => at_angle(angle.to_radians())) }
 
+fn is_held_by(box: Container, directions: [Point]) -> Bool {
+  is_hemmed_in(box, directions.map(direction => Blocker { direction }))
+}
+
 test "a disk needs contacts on every side, and not just three" {
-  expect is_hemmed_in(flat, at_degrees([0.0, 120.0, 240.0]))
-  expect is_hemmed_in(flat, at_degrees([0.0, 90.0, 180.0, 270.0]))
-  expect not is_hemmed_in(flat, at_degrees([0.0, 60.0, 120.0, 170.0]))
-  expect not is_hemmed_in(flat, at_degrees([0.0, 90.0, 180.0]))
-  expect not is_hemmed_in(flat, at_degrees([30.0, 210.0]))
-  expect not is_hemmed_in(flat, [])
+  expect is_held_by(flat, at_degrees([0.0, 120.0, 240.0]))
+  expect is_held_by(flat, at_degrees([0.0, 90.0, 180.0, 270.0]))
+  expect not is_held_by(flat, at_degrees([0.0, 60.0, 120.0, 170.0]))
+  expect not is_held_by(flat, at_degrees([0.0, 90.0, 180.0]))
+  expect not is_held_by(flat, at_degrees([30.0, 210.0]))
+  expect not is_held_by(flat, [])
 }
 
 test "a ball in a ring needs a lid and a floor" {
   ring = at_degrees([0.0, 120.0, 240.0])
   (up, down) = (vec3(0.0, 0.0, 1.0), vec3(0.0, 0.0, -1.0))
-  expect not is_hemmed_in(deep, ring) and not is_hemmed_in(deep, ring + [up])
-  expect not is_hemmed_in(deep, at_degrees([0.0, 180.0]))
-  expect is_hemmed_in(deep, ring + [up, down])
+  expect not is_held_by(deep, ring) and not is_held_by(deep, ring + [up])
+  expect not is_held_by(deep, at_degrees([0.0, 180.0]))
+  expect is_held_by(deep, ring + [up, down])
 }
 
 test "a pinch that's straight but for rounding lets a disk slide out, and a bent one doesn't" {
   (bend, is_held) = each((1e-10, false), (1e-5, true))
   turn = each(0.0, 1.0, 2.0)
   angles = [turn - bend, turn + pi / 2.0, turn + pi + bend]
-  expect is_hemmed_in(flat, angles.map(at_angle)) == is_held
+  expect is_held_by(flat, angles.map(at_angle)) == is_held
 }
 
 // Two of the contacts are nearly opposite, so the ways out are all very close to one plane.
@@ -41,7 +45,7 @@ test "a ball can slide along a narrow wedge" {
   tilted = [one, other, lid].map(
     p => vec3(p.x, 0.6 * p.y + 0.8 * p.z, 0.6 * p.z - 0.8 * p.y).normalize_or_zero()
   )
-  expect not is_hemmed_in(deep, tilted)
+  expect not is_held_by(deep, tilted)
 }
 
 // Two specks that are side by side on a large ball touch it in nearly the same direction.
@@ -49,7 +53,15 @@ test "a ball can slide out from between a wall and two specks" {
   turn = each(0.5, 1.0, 2.0)
   (y, z) = (1e-5 * turn.cos(), 1e-5 * turn.sin())
   specks = [vec3(1.0, y, z), vec3(1.0, -y, -z)].map(p => p.normalize_or_zero())
-  expect not is_hemmed_in(deep, specks + [vec3(-1.0, 0.0, 0.0)])
+  expect not is_held_by(deep, specks + [vec3(-1.0, 0.0, 0.0)])
+}
+
+// The ball's cap lies within the wall's, so no two rims cross, and the ball's own rim is blocked.
+test "a way past a wall and a ball is found, whichever comes first" {
+  wall = Blocker { direction: vec3(0.0, 0.0, 1.0) }
+  ball = Blocker { ..wall, leeway: 0.5 }
+  way = way_past(each([wall, ball], [ball, wall])) else panic("no way was found")
+  expect way.z == 0.0 and way.length() == 1.0
 }
 
 test "a disk is held unless half its rim is bare" (seed: u32) {
@@ -61,7 +73,7 @@ test "a disk is held unless half its rim is bare" (seed: u32) {
 
   // A disk that escapes by pressing under a millionth of its move may be called either.
   if not is_half_bare and samples.grip(flat, angles.map(at_angle)) <= 1e-6 { return }
-  expect is_hemmed_in(flat, angles.map(at_angle)) == not is_half_bare
+  expect is_held_by(flat, angles.map(at_angle)) == not is_half_bare
 }
 
 // Four directions surround the center if their weights in the sum that cancels share a sign.
@@ -88,7 +100,7 @@ test "a ball is held if four of its contacts surround its center" (seed: u32) {
 
   // A ball that escapes by pressing under a millionth of its move may be called either.
   if is_surrounded and samples.grip(deep, all) <= 1e-6 { return }
-  expect is_hemmed_in(deep, all) == is_surrounded
+  expect is_held_by(deep, all) == is_surrounded
 }
 
 // Returns grains for the tests that make up their own contacts. Each is on a unit dish's wall.
