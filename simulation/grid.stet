@@ -4,7 +4,7 @@
 
 import ../geometry/container { Container, Point, Side }
 import ../geometry/pairs { Pair, Sphere }
-import ./round { Body }
+import ./stretch { Body }
 import ./swelling { Run }
 
 // If a grid needs no more than this share of the scale as room, as any fine one does, the grains

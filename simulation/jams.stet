@@ -1,8 +1,8 @@
-// Judges how near the grains are to a jam, by how far they flew between a round's collisions.
+// Judges how near the grains are to a jam, by how far they flew between a stretch's collisions.
 
 import ../geometry/container { Container }
 import ./planning { Gauge }
-import ./round { Plan, Report }
+import ./stretch { Plan, Report }
 
 // Fast growth wedges the grains before they've found their places, and leaves most of them loose.
 // So it slows to the settling speed while they fly less than this many diameters at a time.
@@ -12,7 +12,7 @@ const tight_flight = 1e-3
 // sink into each other, so they count as jammed.
 const shortest_flight = 1e-15
 
-// Says whether growth should slow to the settling speed after this round. Grains that are hurried
+// Says whether growth should slow to the settling speed after this stretch. Grains that are hurried
 // keep their full speed until they seem jammed, and only settle then, before they're judged.
 pub fn should_settle(
   box: Container,
@@ -26,7 +26,7 @@ pub fn should_settle(
   flew_less_than(diameters, box, gauge, plan, report)
 }
 
-// A run has stalled when a full round of settling hardly moves the grains, or when any round
+// A run has stalled when a full stretch of settling hardly moves the grains, or when any stretch
 // doesn't swell them at all.
 pub fn has_stalled(
   box: Container,

@@ -1,13 +1,13 @@
-// Plans each round of a run: how fast the grains grow, and how long it may go on. The "mean grain"
-// is one with the average volume.
+// Plans each stretch of a run: how fast the grains grow, and how long it may go on. The "mean
+// grain" is one with the average volume.
 
 import ../geometry/container { Container }
 import ../geometry/scales
 import ../request { Options }
-import ./round { Plan, Report }
+import ./stretch { Plan, Report }
 
-// A full round has this many collisions for each grain, and a few more so that a handful of grains
-// can't seem jammed by chance.
+// A full stretch has this many collisions for each grain, and a few more so that a handful of
+// grains can't seem jammed by chance.
 const collisions_per_grain = 20
 const extra_collisions = 200
 
@@ -17,14 +17,14 @@ const extra_collisions = 200
 const dilute_density = 0.05
 const brisk_speed = 0.1
 
-// The longest leash, as a share of the distance between grains. A long one makes for few rounds,
+// The longest leash, as a share of the distance between grains. A long one makes for few stretches,
 // and a short one for few neighbors.
 const longest_leash = 0.3
 
 // The shortest leash, as a share of the box. It's well above the rounding of a position.
 const shortest_leash = 1e-12
 
-// The measures of one run, by which its rounds are planned and judged.
+// The measures of one run, by which its stretches are planned and judged.
 pub type Gauge {
   pub readonly options: Options,
   pub readonly grain_count: Size,
@@ -84,13 +84,13 @@ pub fn Gauge.plan(self, scale: F64, is_settling: Bool, leash: F64, collisions_le
   // which grains move. Any faster, and it would sweep the others up.
   claim is_as_asked or 2.0 * result.rate <= 0.1
 
-  // A full round is long enough to judge a jam by, however few the grains.
+  // A full stretch is long enough to judge a jam by, however few the grains.
   claim result.collision_limit >= min(collisions_left, 200)
 
   rate = @rate(scale, is_settling)
   speed = rate * @mean_diameter
 
-  // The neighbor lists have to allow for all the growth that a round could bring. So it ends once
+  // The neighbor lists have to allow for all the growth that a stretch could bring. So it ends once
   // the mean grain has widened by a quarter of a leash, or has had time to fly 50 of them.
   longest_duration = leash * min(0.25 / speed, 50.0)
   Plan {
@@ -119,14 +119,14 @@ fn Gauge.next_milestone(self, scale: F64) -> F64 {
   if scale < @brisk_scale { @brisk_scale } else { @last_scale }
 }
 
-// A round that ran until its milestone lands on it exactly, whatever the rounding.
+// A stretch that ran until its milestone lands on it exactly, whatever the rounding.
 pub fn Gauge.scale_after(self, plan: Plan, report: Report) -> F64 {
   milestone = @next_milestone(plan.scale)
   if report.elapsed >= (milestone - plan.scale) / plan.rate { return milestone }
   min(plan.scale + plan.rate * report.elapsed, milestone)
 }
 
-// The leash tightens as the grains are hemmed in, and loosens if it keeps cutting rounds short.
+// The leash tightens as the grains are hemmed in, and loosens if it keeps cutting stretches short.
 pub fn Gauge.next_leash(self, leash: F64, report: Report) -> F64 {
   factor = if report.reached_collision_limit { 0.9 } else { 1.2 }
   min(max(leash * factor, @shortest_leash), @longest_leash)

@@ -4,7 +4,7 @@ import math { tau }
 import random { Rng }
 import vectors { vec3 }
 import ../geometry/container { Container, Point }
-import ./round { Body }
+import ./stretch { Body }
 
 // A grain starts at least this share of the diameter from a curved wall, so that rounding can't put
 // it on the wall.

@@ -1,14 +1,15 @@
-// The Lubachevsky-Stillinger method: scatters points, and plays rounds of collisions as they swell.
+// The Lubachevsky-Stillinger method: scatters points, and plays stretches of collisions as they
+// swell.
 //
 // Speeds are measured against the grains' thermal speed, which is set back to 1 along each axis
-// before each round.
+// before each stretch.
 
 import random { Rng }
 import ../geometry/container { Container }
 import ../request { Options }
 import ./jams
 import ./planning { Gauge }
-import ./round { Body, Plan, Report }
+import ./stretch { Body, Plan, Report }
 import ./scatter
 
 // Grains that are swelling, or have finished. Grain i has the radius `bodies[i].share * scale`.
@@ -22,7 +23,7 @@ pub type Run {
   // The grains don't slow to the settling speed until they seem jammed.
   is_hurried: Bool = false,
   leash: F64,
-  last_round: (Plan, Report)? = none,
+  last_stretch: (Plan, Report)? = none,
 }
 
 // Swells the grains until they reach the target, span the container, stall or run out of budget.
@@ -38,7 +39,7 @@ pub fn swell(box: Container, shares: [F64], options: Options, edit rng: Rng) -> 
     result.scale >= Gauge(box, shares, options).last_scale or last jams.has_stalled returned true
   }
 
-  // Every round is planned and judged by these options.
+  // Every stretch is planned and judged by these options.
   claim before Run.advance(run, _) { identical(run.gauge.options, options) }
 
   gauge = Gauge(box, shares, options)
@@ -55,7 +56,7 @@ pub fn swell(box: Container, shares: [F64], options: Options, edit rng: Rng) -> 
 
 pub fn Run.has_ended(self) -> Bool { @has_halted or @scale >= @gauge.last_scale }
 
-// Plays one more round.
+// Plays one more stretch.
 pub fn Run.advance(edit self, box: Container) {
   require 0 <= @collisions <= @gauge.options.collision_budget
 
@@ -67,27 +68,27 @@ pub fn Run.advance(edit self, box: Container) {
     last jams.has_stalled returned true
   }
 
-  // The round is planned and judged by the run's own gauge, and played as it was planned.
+  // The stretch is planned and judged by the run's own gauge, and played as it was planned.
   claim before Gauge.plan(gauge, _, _, _, _) { identical(gauge, old @gauge) }
   claim before jams.has_stalled(_, gauge, _, _, _) { identical(gauge, old @gauge) }
-  claim before round.play(_, _, plan) {
+  claim before stretch.play(_, _, plan) {
     last Gauge.plan returned planned and identical(plan, planned)
   }
 
   budget = @gauge.options.collision_budget
-  is_settling = @last_round is some((last_plan, last_report))
+  is_settling = @last_stretch is some((last_plan, last_report))
     and jams.should_settle(box, @gauge, last_plan, last_report, @is_hurried)
   plan = @gauge.plan(@scale, is_settling, @leash, budget - @collisions)
 
   reset_temperature(box, edit @bodies)
-  report = round.play(box, edit @bodies, plan)
+  report = stretch.play(box, edit @bodies, plan)
 
   @collisions += report.collisions
   @scale = @gauge.scale_after(plan, report)
   @has_halted = (@collisions == budget and report.reached_collision_limit)
     or jams.has_stalled(box, @gauge, plan, report, is_settling)
   @leash = @gauge.next_leash(@leash, report)
-  @last_round = (plan, report)
+  @last_stretch = (plan, report)
 }
 
 // Lets the grains swell on by this much of the scale, unless they've halted.

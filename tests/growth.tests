@@ -96,7 +96,7 @@ test "the settling speed plays no part until the grains are within a percent of 
 }
 
 // Returns how many collisions it takes two disks to go from a rough jam to a fine one. That has to
-// be many rounds, since a jam is only noticed at the end of one.
+// be many stretches, since a jam is only noticed at the end of one.
 fn cost_of_settling(growth_speed: F64, settling_speed: F64) -> F64 {
   options = Options { growth_speed, settling_speed }
   rough = packed([1.0, 1.0], square, Options { ..options, jam_gap: 1e-4 })

@@ -166,7 +166,7 @@ test "a fine grid takes about as long as none, however low the settling speed" (
   plain_options = with_settling_target(sizes, box, speeds, seed)
   plain = packed(sizes, box, plain_options, seed)
 
-  // If the target is right by a jam, the run goes on to that jam, which can take ten more rounds.
+  // A target that's right by a jam makes the run go on to it, which can take ten more stretches.
   options = Options {
     ..plain_options,
     grid_step: 0.99e-4 * smallest_diameter(plain),

@@ -1,5 +1,5 @@
-// Moves swelling grains from collision to collision, for as long as one set of neighbor lists
-// holds.
+// Plays one stretch of a run, which moves swelling grains from collision to collision for as long
+// as one set of neighbor lists holds.
 //
 // Each grain has one next event. When a grain bounces, those that expected to hit it aren't told.
 // They find out when their event comes up, and look again. No collision is missed, since whichever
@@ -12,8 +12,9 @@ import ./motion { Approach }
 import ./neighbors { Neighbor, Neighbors }
 import ./schedule { Schedule }
 
-// A position is rounded by about 1e-16 of its grain's speed times the round's clock. So the round
-// ends, and the clock starts again, before that product exceeds this many lengths of the box.
+// A position is rounded by about 1e-16 of its grain's speed times the stretch's clock. So the
+// stretch ends, and the clock starts again, before that product exceeds this many lengths of the
+// box.
 const longest_flight_in_boxes = 16.0
 
 // How many neighbors are looked at together.
@@ -26,8 +27,8 @@ pub data Plan {
   // A grain's radius is its share times `scale + rate * time`.
   scale: F64,
   rate: F64,
-  // The round ends at this time, or before it needs more than this many collisions, or when a grain
-  // gets this far from where it began.
+  // The stretch ends at this time, or before it needs more than this many collisions, or when a
+  // grain gets this far from where it began.
   duration: F64,
   collision_limit: Int,
   leash: F64,
@@ -35,7 +36,7 @@ pub data Plan {
 
 pub data Report { elapsed: F64, collisions: Int, reached_collision_limit: Bool }
 
-// Plays one round. The grains have to start in the box and apart, and they end that way too.
+// Plays one stretch. The grains have to start in the box and apart, and they end that way too.
 pub fn play(box: Container, edit bodies: [Body], plan: Plan) -> Report {
   require plan.collision_limit >= 0
 
@@ -43,11 +44,11 @@ pub fn play(box: Container, edit bodies: [Body], plan: Plan) -> Report {
   claim 0 <= result.collisions <= plan.collision_limit
   claim if result.reached_collision_limit { result.collisions == plan.collision_limit }
 
-  // Neighbors that are close in memory too make a large round much faster.
+  // Neighbors that are close in memory too make a large stretch much faster.
   order = pairs.cell_order(box, bodies.map(body => Sphere { center: body.center, radius: 0.0 }))
-  var round = Round(box, order.map(grain => bodies[grain]), plan)
-  report = round.run(plan.collision_limit)
-  for at, mover in round.movers {
+  var stretch = Stretch(box, order.map(grain => bodies[grain]), plan)
+  report = stretch.run(plan.collision_limit)
+  for at, mover in stretch.movers {
     grain = order[at]
     bodies[grain].center = container.wrapped(box, mover.center_at(report.elapsed))
     bodies[grain].velocity = mover.velocity
@@ -56,7 +57,7 @@ pub fn play(box: Container, edit bodies: [Body], plan: Plan) -> Report {
   report
 }
 
-type Round {
+type Stretch {
   box: Container,
   lengths: Point,
   has_flat_walls: [Bool; 3],
@@ -73,7 +74,7 @@ type Round {
 type Mover { origin: Point, velocity: Point, share: F64, bounces: Int = 0 }
 
 // A meeting only happens if the neighbor hasn't bounced since it was predicted.
-type Event = meeting(Neighbor, Int) | wall(Wall) | round_over
+type Event = meeting(Neighbor, Int) | wall(Wall) | stretch_over
 
 inline fn Mover.center_at(self, time: F64) -> Point { @origin + @velocity.scale(time) }
 
@@ -83,11 +84,11 @@ fn Mover.bounce(edit self, impulse: Point, now: F64) {
   @bounces += 1
 }
 
-fn Round.new(box: Container, bodies: [Body], plan: Plan) -> Round {
+fn Stretch.new(box: Container, bodies: [Body], plan: Plan) -> Stretch {
   last_scale = plan.scale + plan.rate * plan.duration
   bounds =
     bodies.map(body => Sphere { center: body.center, radius: body.share * last_scale + plan.leash })
-  Round {
+  Stretch {
     box,
     lengths: box.lengths(),
     has_flat_walls: [box.has_flat_walls(0), box.has_flat_walls(1), box.has_flat_walls(2)],
@@ -100,12 +101,12 @@ fn Round.new(box: Container, bodies: [Body], plan: Plan) -> Round {
       velocity: body.velocity,
       share: body.share,
     }),
-    events: List.filled(bodies.size, Event.round_over),
+    events: List.filled(bodies.size, Event.stretch_over),
     schedule: Schedule(bodies.size),
   }
 }
 
-fn Round.run(edit self, collision_limit: Size) -> Report {
+fn Stretch.run(edit self, collision_limit: Size) -> Report {
   for grain in 0..@movers.size { @predict(grain, 0.0) }
 
   var collisions = 0, last_collision_time = 0.0
@@ -117,7 +118,7 @@ fn Round.run(edit self, collision_limit: Size) -> Report {
       continue
     }
 
-    if event is :round_over {
+    if event is :stretch_over {
       return Report { elapsed: next.time, collisions, reached_collision_limit: false }
     }
 
@@ -134,7 +135,7 @@ fn Round.run(edit self, collision_limit: Size) -> Report {
   }
 }
 
-fn Round.collide(edit self, grain: Int, neighbor: Neighbor, now: F64) {
+fn Stretch.collide(edit self, grain: Int, neighbor: Neighbor, now: F64) {
   impulse = @approach(@movers[grain], @image_of(neighbor), now).impulse()
   @movers[grain].bounce(impulse.scale(-1.0), now)
   @movers[neighbor.grain].bounce(impulse, now)
@@ -142,7 +143,7 @@ fn Round.collide(edit self, grain: Int, neighbor: Neighbor, now: F64) {
   @predict(neighbor.grain, now)
 }
 
-fn Round.hit_wall(edit self, grain: Int, wall: Wall, now: F64) {
+fn Stretch.hit_wall(edit self, grain: Int, wall: Wall, now: F64) {
   mover = @movers[grain]
   (direction, growth) = (@box.direction_to(wall, mover.center_at(now)), mover.share * @plan.rate)
   var speed = mover.velocity.dot(direction) + growth
@@ -155,7 +156,7 @@ fn Round.hit_wall(edit self, grain: Int, wall: Wall, now: F64) {
 }
 
 // Finds a grain's next event, supposing that its neighbors keep their courses.
-fn Round.predict(edit self, grain: Int, now: F64) {
+fn Stretch.predict(edit self, grain: Int, now: F64) {
   mover = @movers[grain]
   center = mover.center_at(now)
   var (wait, event) = @first_meeting(grain, now)
@@ -166,16 +167,16 @@ fn Round.predict(edit self, grain: Int, now: F64) {
   }
 
   var due = now + wait
-  if due >= @plan.duration { (due, event) = (@plan.duration, :round_over) }
+  if due >= @plan.duration { (due, event) = (@plan.duration, :stretch_over) }
 
   // A grain that's within its limits at both ends of a flight is within them all the way.
   if (mover.center_at(due) - @homes[grain]).length_squared() > @plan.leash * @plan.leash {
     to_stray = motion.time_to_stray(center - @homes[grain], mover.velocity, @plan.leash)
-    (due, event) = (min(due, now + to_stray), :round_over)
+    (due, event) = (min(due, now + to_stray), :stretch_over)
   }
 
   if mover.velocity.scale(due).length_squared() > @longest_flight * @longest_flight {
-    (due, event) = (max(now, @longest_flight / mover.velocity.length()), :round_over)
+    (due, event) = (max(now, @longest_flight / mover.velocity.length()), :stretch_over)
   }
 
   @events[grain] = event
@@ -185,7 +186,7 @@ fn Round.predict(edit self, grain: Int, now: F64) {
 // Returns how long it is until a grain hits a neighbor, or infinity, and that meeting. Most of a
 // run is spent here, so it works on several neighbors at once, and has no branch that's hard to
 // predict.
-simd fn Round.first_meeting(self, grain: Int, now: F64) -> (F64, Event) {
+simd fn Stretch.first_meeting(self, grain: Int, now: F64) -> (F64, Event) {
   mover = @movers[grain]
   near = @neighbors.of(grain)
   var waits = [F64.infinity(); lanes], places = [0; lanes]
@@ -215,18 +216,18 @@ simd fn Round.first_meeting(self, grain: Int, now: F64) -> (F64, Event) {
 
   var best = 0
   for k in 1..lanes { best += (k - best) * Int(waits[k] < waits[best]) }
-  if waits[best] == F64.infinity() { return (waits[best], :round_over) }
+  if waits[best] == F64.infinity() { return (waits[best], :stretch_over) }
   neighbor = near[min(places[best], near.size - 1)]
   (waits[best], :meeting(neighbor, @movers[neighbor.grain].bounces))
 }
 
 // Returns the neighbor as it's seen through any wraparound walls between.
-inline fn Round.image_of(self, neighbor: Neighbor) -> Mover {
+inline fn Stretch.image_of(self, neighbor: Neighbor) -> Mover {
   other = @movers[neighbor.grain]
   Mover { ..other, origin: other.origin + neighbor.image.offset(@lengths) }
 }
 
-inline fn Round.approach(self, mover: Mover, other: Mover, now: F64) -> Approach {
+inline fn Stretch.approach(self, mover: Mover, other: Mover, now: F64) -> Approach {
   shares = mover.share + other.share
   Approach {
     separation: other.center_at(now) - mover.center_at(now),
@@ -237,7 +238,7 @@ inline fn Round.approach(self, mover: Mover, other: Mover, now: F64) -> Approach
 }
 
 // Visits each solid wall, with how long it is until the grain hits it, or infinity.
-inline fn Round.each_wall(self, mover: Mover, now: F64, visit: fn(Wall, F64)) {
+inline fn Stretch.each_wall(self, mover: Mover, now: F64, visit: fn(Wall, F64)) {
   center = mover.center_at(now)
   (radius, growth) = (mover.share * @scale_at(now), mover.share * @plan.rate)
   for axis in 0..3 {
@@ -261,4 +262,4 @@ inline fn Round.each_wall(self, mover: Mover, now: F64, visit: fn(Wall, F64)) {
   }
 }
 
-inline fn Round.scale_at(self, time: F64) -> F64 { @plan.scale + @plan.rate * time }
+inline fn Stretch.scale_at(self, time: F64) -> F64 { @plan.scale + @plan.rate * time }

@@ -34,7 +34,7 @@ test "a disk that sets off along the outer wall makes headway, and doesn't sink 
   expect (bodies[0].center - vec3(5.0, 5.0, 0.0)).length() < 4.0 + 1e-12
 }
 
-test "a round stops before a collision that it can't afford" {
+test "a stretch stops before a collision that it can't afford" {
   var bodies = [disk(2.0, -1.0)]
   report = play(Container.rectangle(10.0, 10.0, :solid), edit bodies, Plan {
     ..steady,
@@ -45,19 +45,19 @@ test "a round stops before a collision that it can't afford" {
   expect bodies == [disk(1.5, -1.0)]
 }
 
-test "a round stops when a grain reaches the end of its leash" {
+test "a stretch stops when a grain reaches the end of its leash" {
   var bodies = [disk(8.0, 4.0)]
   report = play(Container.rectangle(10.0, 10.0, :wraparound), edit bodies, steady)
   expect report.elapsed == 1.0 and bodies == [disk(2.0, 4.0)]
 }
 
-test "a round stops before a trapped grain has flown far enough to lose precision" {
+test "a stretch stops before a trapped grain has flown far enough to lose precision" {
   var bodies = [disk(5.0, 1.0)]
   plan = Plan { ..steady, duration: 1e6, collision_limit: 1_000, leash: 5.0 }
   expect play(Container.rectangle(10.0, 10.0, :solid), edit bodies, plan).elapsed == 160.0
 }
 
-test "a grain that's all but frozen doesn't end the round" {
+test "a grain that's all but frozen doesn't end the stretch" {
   var bodies = [disk(5.0, 3e-162)]
   expect play(Container.rectangle(10.0, 10.0, :solid), edit bodies, Plan {
     ..steady,
@@ -132,7 +132,7 @@ fn curved_walls(box: Container) -> List<(F64, F64)> {
   }
 }
 
-test "a round has the same collisions as the plain version" (seed: u32) {
+test "a stretch has the same collisions as the plain version" (seed: u32) {
   var rng = random.new(seed)
   box = samples.random_container(each(samples.Kind.all), edit rng)
   side = container.shortest_side(box)
