@@ -1,5 +1,5 @@
 // Finds the near contacts in a finished packing: those that would touch if every radius were larger
-// by a given share.
+// by the share `contact_gap`.
 
 import ../geometry/container { Container, Point, Wall }
 import ../geometry/pairs { Sphere }
@@ -29,8 +29,8 @@ pub data WallContact {
 }
 
 // Returns the contacts between grains, in order of `first` and then `second`.
-pub fn between_grains(box: Container, grains: [Sphere], slack: F64) -> List<Contact> {
-  halos = grains.map(grain => Sphere { ..grain, radius: grain.radius * (1.0 + slack) })
+pub fn between_grains(box: Container, grains: [Sphere], contact_gap: F64) -> List<Contact> {
+  halos = grains.map(grain => Sphere { ..grain, radius: grain.radius * (1.0 + contact_gap) })
   var contacts = pairs.overlapping(box, halos).map(pair => {
     (first, second) = (min(pair.first, pair.second), max(pair.first, pair.second))
     image = if first == pair.first { pair.image } else { pair.image.opposite() }
@@ -45,15 +45,15 @@ pub fn between_grains(box: Container, grains: [Sphere], slack: F64) -> List<Cont
 }
 
 // Returns the contacts with solid walls, in order of their grains.
-pub fn with_walls(box: Container, grains: [Sphere], slack: F64) -> List<WallContact> {
+pub fn with_walls(box: Container, grains: [Sphere], contact_gap: F64) -> List<WallContact> {
   walls = box.solid_walls()
   var contacts = List<WallContact>()
   for grain, Sphere { center, radius } in grains {
     for wall in walls {
       gap = box.distance_to(wall, center) - radius
-      if gap <= radius * slack {
+      if gap <= radius * contact_gap {
         direction = box.direction_to(wall, center)
-        is_all_round = wall is :outer and widest_gap(box, center, radius) <= radius * slack
+        is_all_round = wall is :outer and widest_gap(box, center, radius) <= radius * contact_gap
         contacts.push(WallContact { grain, wall, direction, gap, is_all_round })
       }
     }

@@ -21,7 +21,7 @@ test "a disk as wide as the box touches itself, or both walls" {
   expect walls == [:flat(1, :low), :flat(1, :high)]
 }
 
-test "with no slack, an exact touch is still a contact" {
+test "with a contact gap of 0, an exact touch is still a contact" {
   box = Container.rectangle(8.0, 8.0, :solid)
   disks = [disk(1.0, 4.0, 1.0), disk(2.5, 4.0, 0.5)]
   expect between_grains(box, disks, 0.0).map(contact => contact.gap) == [0.0]
@@ -40,8 +40,8 @@ test "a disk that spans a ring touches the outer wall and the core" {
 
 // The gaps are 0.5 on the near side and 1.5 on the far side.
 test "a contact is all round only if the far side of the wall is near too" {
-  (slack, is_all_round) = each((0.125, false), (0.374, false), (0.375, true))
+  (contact_gap, is_all_round) = each((0.125, false), (0.374, false), (0.375, true))
   direction = vec3(0.0, 1.0, 0.0)
-  expect with_walls(Container.dish(10.0), [disk(5.0, 5.5, 4.0)], slack)
+  expect with_walls(Container.dish(10.0), [disk(5.0, 5.5, 4.0)], contact_gap)
     == [WallContact { grain: 0, wall: :outer, direction, gap: 0.5, is_all_round }]
 }

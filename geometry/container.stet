@@ -81,8 +81,8 @@ pub fn open_share(box: Container) -> F64 {
   pi / 4.0 * ((outer - inner) / outer) * ((outer + inner) / outer)
 }
 
-// The width of the ring around a core counts as a side.
-pub fn shortest_side(box: Container) -> F64 {
+// Returns the shortest side, or the width of the ring around a core if that's less.
+pub fn narrowest_width(box: Container) -> F64 {
   width = if box.core() is some(core) {
     (box.x.length - core) / 2.0
   } else {

@@ -21,20 +21,20 @@ pub data Pair { first: u32, second: u32, image: Image }
 
 // Returns each pair that overlaps or touches, once. The centers have to be in the box.
 pub fn overlapping(box: Container, spheres: [Sphere]) -> List<Pair> {
-  grid = Grid(box, spheres)
+  cell_list = CellList(box, spheres)
   var pairs = List<Pair>()
-  for at in 0..grid.members.size { grid.add_pairs_of(at, edit pairs) }
+  for at in 0..cell_list.members.size { cell_list.add_pairs_of(at, edit pairs) }
   pairs
 }
 
 // Returns the spheres' positions in the list, in an order that keeps close ones together.
 pub fn cell_order(box: Container, spheres: [Sphere]) -> List<u32> {
-  Grid(box, spheres).members.map(member => member.index)
+  CellList(box, spheres).members.map(member => member.index)
 }
 
 // The spheres, sorted by the cell that holds each center. Cell c has the members from starts[c] up
 // to starts[c + 1].
-type Grid { lengths: Point, rulers: [Ruler; 3], starts: List<Int>, members: List<Member> }
+type CellList { lengths: Point, rulers: [Ruler; 3], starts: List<Int>, members: List<Member> }
 type Member { sphere: Sphere, index: u32 }
 
 // How one axis is cut into cells.
@@ -47,7 +47,7 @@ type Ending = stops | wraps | folds
 // Neighboring cells along one axis, all in the same image of the box.
 type Span { low: Int, high: Int, image: i8 }
 
-fn Grid.new(box: Container, spheres: [Sphere]) -> Grid {
+fn CellList.new(box: Container, spheres: [Sphere]) -> CellList {
   [x, y, z] = rulers_for(box, spheres.size)
   cells = spheres.map(sphere => {
     center = sphere.center
@@ -65,7 +65,7 @@ fn Grid.new(box: Container, spheres: [Sphere]) -> Grid {
     members[starts[cell]] = Member { sphere: spheres[index], index: u32(index) }
   }
 
-  Grid { lengths: box.lengths(), rulers: [x, y, z], starts, members }
+  CellList { lengths: box.lengths(), rulers: [x, y, z], starts, members }
 }
 
 // Cuts the box into about one cell for each sphere. The short sides go first, so that the cells
@@ -134,7 +134,7 @@ fn Ruler.unwrapped_cell_of(self, position: F64) -> Int {
 }
 
 // Each pair is found from its larger sphere, so a small one never has to search far.
-inline fn Grid.add_pairs_of(self, at: Int, edit pairs: List<Pair>) {
+inline fn CellList.add_pairs_of(self, at: Int, edit pairs: List<Pair>) {
   Member { sphere: Sphere { center, radius }, index: first } = @members[at]
   [x, y, z] = @rulers
   z.each_span(center.z, 2.0 * radius, layers => {

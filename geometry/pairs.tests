@@ -18,8 +18,8 @@ fn plain_overlaps(box: Container, spheres: [Sphere]) -> List<(Int, Int, F64, F64
   found
 }
 
-// Lists what the grid finds, in the same form.
-fn grid_overlaps(box: Container, spheres: [Sphere]) -> List<(Int, Int, F64, F64, F64)> {
+// Lists what the search finds, in the same form.
+fn searched_overlaps(box: Container, spheres: [Sphere]) -> List<(Int, Int, F64, F64, F64)> {
   var found = List<(Int, Int, F64, F64, F64)>()
   for pair in overlapping(box, spheres) {
     there = pair.image.offset(box.lengths())
@@ -31,20 +31,20 @@ fn grid_overlaps(box: Container, spheres: [Sphere]) -> List<(Int, Int, F64, F64,
   found
 }
 
-test "the grid finds the same pairs as trying them all" (seed: u32) {
+test "the search finds the same pairs as trying them all" (seed: u32) {
   var rng = random.new(seed)
   box = samples.random_container(each(samples.Kind.all), edit rng)
   count = rng.below(40)
   sizes = samples.random_sizes(edit rng, count)
-  scale = rng.float() * container.shortest_side(box) / (sizes.max() else 1.0)
+  scale = rng.float() * container.narrowest_width(box) / (sizes.max() else 1.0)
   spheres =
     sizes.map(size => Sphere { center: samples.random_place(box, edit rng), radius: size * scale })
 
-  expect grid_overlaps(box, spheres).sorted() == plain_overlaps(box, spheres).sorted()
+  expect searched_overlaps(box, spheres).sorted() == plain_overlaps(box, spheres).sorted()
 }
 
-// Each sphere has several neighbors, so a slip that needs a large grid loses some pair.
-test "a large grid finds the same pairs as trying them all" {
+// Each sphere has several neighbors, so a slip that needs many cells loses some pair.
+test "a search of many cells finds the same pairs as trying them all" {
   var rng = random.new(1)
   floor = each(Container.rectangle(9.0, 4.0, :solid), Container.dish(20.0, core: 19.0))
   box = Container { ..floor, z: each(none, container.Side { length: 2.0, walls: :wraparound }) }
@@ -55,7 +55,7 @@ test "a large grid finds the same pairs as trying them all" {
     radius: widest * rng.float(),
   })
 
-  expect grid_overlaps(box, spheres).sorted() == plain_overlaps(box, spheres).sorted()
+  expect searched_overlaps(box, spheres).sorted() == plain_overlaps(box, spheres).sorted()
 }
 
 test "spheres in opposite corners meet only across wraparound walls" {
@@ -82,7 +82,7 @@ test "a thin ring has no more cells than spheres, and no cell is crowded" {
     Sphere { center: vec3(1.0 + angle.cos(), 1.0 + angle.sin(), 0.0), radius: 0.0 }
   })
 
-  starts = Grid(ring, spheres).starts
+  starts = CellList(ring, spheres).starts
   expect 1_000 <= starts.size <= 4_001
   for cell in 1..starts.size { expect starts[cell] - starts[cell - 1] <= 20 }
 }

@@ -5,7 +5,7 @@ import math
 import ./container { Container }
 
 // Returns the scale at which the largest grain spans the container, and so can grow no more.
-pub fn spanning(box: Container) -> F64 { container.shortest_side(box) / 2.0 }
+pub fn spanning(box: Container) -> F64 { container.narrowest_width(box) / 2.0 }
 
 // Returns the scale at which the grains' total volume would equal the open volume.
 pub fn filling(box: Container, shares: [F64]) -> F64 {

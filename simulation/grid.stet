@@ -99,18 +99,18 @@ fn nearest_multiple(side: Side, position: F64, step: F64) -> F64 {
 // Returns the greatest scale, up to the given one, at which the grains fit. They may use half of
 // the tolerance, so that an overlap that's only rounding doesn't cost them a target.
 fn fitting_scale(box: Container, bodies: [Body], scale: F64) -> F64 {
-  slack = container.tolerance_in_boxes * container.longest_side(box) / 2.0
+  allowed_overlap = container.tolerance_in_boxes * container.longest_side(box) / 2.0
   spheres = bodies.map(body => Sphere { center: body.center, radius: body.share * scale })
   var fitting = scale
   for Pair { first, second, image } in pairs.overlapping(box, spheres) {
     (one, other) = (bodies[first], bodies[second])
     distance = (other.center + image.offset(box.lengths()) - one.center).length()
-    fitting = min(fitting, (distance + slack) / (one.share + other.share))
+    fitting = min(fitting, (distance + allowed_overlap) / (one.share + other.share))
   }
 
   for wall in box.solid_walls() {
     for body in bodies {
-      fitting = min(fitting, (box.distance_to(wall, body.center) + slack) / body.share)
+      fitting = min(fitting, (box.distance_to(wall, body.center) + allowed_overlap) / body.share)
     }
   }
 

@@ -56,7 +56,7 @@ pub fn Gauge.new(box: Container, shares: [F64], options: Options) -> Gauge {
     mean_diameter: 2.0 * mean_radius,
     brisk_scale: min(dilute_scale, last_scale),
     last_scale,
-    longest_leash: longest_leash * min(spacing, container.shortest_side(box)),
+    longest_leash: longest_leash * min(spacing, container.narrowest_width(box)),
     shortest_leash: shortest_leash * container.longest_side(box),
   }
 }

@@ -135,7 +135,7 @@ fn curved_walls(box: Container) -> List<(F64, F64)> {
 test "a stretch has the same collisions as the plain version" (seed: u32) {
   var rng = random.new(seed)
   box = samples.random_container(each(samples.Kind.all), edit rng)
-  side = container.shortest_side(box)
+  side = container.narrowest_width(box)
   count = 1 + rng.below(10)
   var bodies = samples.random_sizes(edit rng, count).map(share => Body {
     center: samples.random_place(box, edit rng),

@@ -45,7 +45,7 @@ pub fn expect_rules_hold(packing: Packing, sizes: [F64], box: Container, options
       expect packing.density < target
       expect packing.collisions < options.collision_budget
         or grains.is_empty()
-        or 2.0 * packing.largest_radius == container.shortest_side(box)
+        or 2.0 * packing.largest_radius == container.narrowest_width(box)
     }
   }
 }
@@ -94,7 +94,7 @@ fn curved_gaps(box: Container, grain: Grain) -> List<(Wall, Point, F64)> {
   [outer, (Wall.core, out.scale(-1.0), out.length() - width / 2.0 - grain.radius)]
 }
 
-fn expect_contacts_listed(packing: Packing, box: Container, slack: F64) {
+fn expect_contacts_listed(packing: Packing, box: Container, contact_gap: F64) {
   grains = packing.grains
   offsets = samples.offsets(box, 2)
   var count = 0, wall_count = 0
@@ -104,7 +104,7 @@ fn expect_contacts_listed(packing: Packing, box: Container, slack: F64) {
         if i == j and (offset.x, offset.y, offset.z) <= (0.0, 0.0, 0.0) { continue }
         apart = grains[j].center + offset - one.center
         reach = one.radius + grains[j].radius
-        if apart.length() > reach * (1.0 + slack) { continue }
+        if apart.length() > reach * (1.0 + contact_gap) { continue }
         count += 1
         expect packing.contacts.any(contact => {
           (contact.first, contact.second) == (i, j)
@@ -115,8 +115,8 @@ fn expect_contacts_listed(packing: Packing, box: Container, slack: F64) {
     }
 
     for (wall, toward, gap) in curved_gaps(box, one) {
-      if gap > one.radius * slack { continue }
-      is_all_round = wall is :outer and gap + 2.0 * toward.length() <= one.radius * slack
+      if gap > one.radius * contact_gap { continue }
+      is_all_round = wall is :outer and gap + 2.0 * toward.length() <= one.radius * contact_gap
       wall_count += 1
       expect packing.wall_contacts.any(contact => {
         (contact.grain, contact.wall, contact.gap) == (i, wall, gap)
@@ -133,7 +133,7 @@ fn expect_contacts_listed(packing: Packing, box: Container, slack: F64) {
       position = one.center.component(axis)
       along = vec3(F64(Int(axis == 0)), F64(Int(axis == 1)), F64(Int(axis == 2)))
       for (end, distance, sign) in [(End.low, position, -1.0), (End.high, length - position, 1.0)] {
-        if walls is :wraparound or distance > one.radius * (1.0 + slack) { continue }
+        if walls is :wraparound or distance > one.radius * (1.0 + contact_gap) { continue }
         wall_count += 1
         expect packing.wall_contacts.has(WallContact {
           grain: i,
