@@ -187,7 +187,7 @@ pub fn pack(sizes: [F64], box: Container, edit rng: Rng, options: Options = Opti
     panic("the simulation left a grain with no size")
   }
 
-  tolerance = container.tolerance_in_boxes * container.longest_side(box)
+  tolerance = container.relative_tolerance * container.longest_side(box)
   if not clearance.fits(box, grains, tolerance) { panic("the simulation left grains overlapping") }
 
   filled = density.of_grains(box, grains)

@@ -7,8 +7,9 @@ import ./geometry/scales
 const least_measure = 1e-50
 const greatest_measure = 1e50
 
-// A grain has to be able to grow much wider than the tolerance, or that would promise nothing.
-const finest_grain_in_boxes = 1_000.0 * container.tolerance_in_boxes
+// A grain has to be able to grow to this share of the longest side. That's much wider than the
+// tolerance, which would otherwise promise nothing.
+const finest_grain = 1_000.0 * container.relative_tolerance
 
 // The smallest grain has to be this many grid steps wide. Fitting the grid can then cost about a
 // tenth of the density, and a much coarser one could put two centers on the same point.
@@ -141,7 +142,7 @@ pub fn shares_of_largest(sizes: [F64], box: Container) -> List<F64> fails Proble
   largest = sizes.max() else return []
   shares = sizes.map(size => size / largest)
   widest = 2.0 * min(scales.spanning(box), scales.filling(box, shares))
-  finest = finest_grain_in_boxes * container.longest_side(box)
+  finest = finest_grain * container.longest_side(box)
   if shares.find_where(share => share * widest < finest) is some(at) { fail :grain_too_fine(at) }
   shares
 }

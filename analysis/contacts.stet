@@ -4,8 +4,8 @@
 import ../geometry/container { Container, Point, Wall }
 import ../geometry/pairs { Sphere }
 
-// Two grains that nearly touch. In a small wraparound box, the same two can meet on several sides,
-// and a grain as wide as the box meets itself.
+// Two grains that nearly touch. In a small wraparound container, the same two can meet on several
+// sides, and a grain as wide as the container meets itself.
 pub data Contact {
   // These are positions in the list of grains, and `first` is never the greater.
   first: Int,

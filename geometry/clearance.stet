@@ -30,8 +30,8 @@ spec fn is_between(side: Side, position: F64, margin: F64) -> Bool {
   }
 }
 
-// Each sphere is apart from the others, and from every sphere in the copies of the box that
-// surround it. If the centers are in the box, no further copy can be nearer.
+// Each sphere is apart from the others, and from every sphere in the copies of the container that
+// surround it. If the centers are in the container, no further copy can be nearer.
 pub spec fn none_overlap(box: Container, spheres: [Sphere], tolerance: F64) -> Bool {
   (every j in 0..spheres.size {
     every i in 0..j { are_apart(spheres[i], spheres[j], tolerance) }
@@ -51,7 +51,7 @@ spec fn are_apart_from_copy(spheres: [Sphere], offset: Point, tolerance: F64) ->
   }
 }
 
-// How many boxes away a copy of the box is, along each axis.
+// How many sides away a copy of the container is, along each axis.
 type Shift { x: Step, y: Step, z: Step }
 type Step = Int where -1 <= it <= 1
 

@@ -1,12 +1,14 @@
 // What holds the grains: a box with one corner at the origin, or a round shape that just fits in
 // such a box.
+//
+// A variable that's named `box` can hold either, as `pack`'s parameter does.
 
 import math { pi }
 import vectors { Axis, Vec3, vec3 }
 
-// Grains may overlap by this share of the box's longest side, which is the room that rounding
+// Grains may overlap by this share of the container's longest side, which is the room that rounding
 // needs.
-pub const tolerance_in_boxes = 1e-12
+pub const relative_tolerance = 1e-12
 
 // A place or a direction. For disks, z is 0.
 pub type Point = Vec3<F64>
@@ -14,7 +16,7 @@ pub type Point = Vec3<F64>
 // A grain that leaves through a wraparound wall comes back through the opposite one.
 pub type Walls = solid | wraparound
 
-// How far the box reaches along one axis, and the two walls that end it there.
+// How far the container reaches along one axis, and the two walls that end it there.
 pub data Side { length: F64, walls: Walls }
 
 // A round container has its diameter as its x and y sides, which are solid. Its axis runs along z,
@@ -64,7 +66,7 @@ pub fn Container.side(self, axis: Axis) -> Side {
   }
 }
 
-// Returns the length along each axis, with 0 for the depth of a box for disks.
+// Returns the length along each axis, with 0 for the depth of a container for disks.
 pub fn Container.lengths(self) -> Point { vec3(@x.length, @y.length, @z?.length else 0.0) }
 
 // Returns the volume that's open to the grains, or the area if they're disks.
@@ -96,7 +98,7 @@ pub fn longest_side(box: Container) -> F64 {
   max(max(box.x.length, box.y.length), box.z?.length else 0.0)
 }
 
-// Returns the volume of a ball, or the area of a disk, whichever the box holds.
+// Returns the volume of a ball, or the area of a disk, whichever the container holds.
 pub fn grain_volume(box: Container, radius: F64) -> F64 {
   if box.z is none { pi * radius * radius } else { 4.0 / 3.0 * pi * radius * radius * radius }
 }
@@ -106,12 +108,12 @@ pub fn edge_of(box: Container, volume: F64) -> F64 {
   if box.z is none { volume.sqrt() } else { volume.cbrt() }
 }
 
-// Builds a point from a value for each of the box's axes.
+// Builds a point from a value for each of the container's axes.
 pub fn point_by(box: Container, value: fn(Axis) -> F64) -> Point {
   vec3(value(0), value(1), if box.z is none { 0.0 } else { value(2) })
 }
 
-// Brings a point that has left through a wraparound wall back into the box.
+// Brings a point that has left through a wraparound wall back into the container.
 pub fn wrapped(box: Container, point: Point) -> Point {
   point_by(box, axis => {
     side = box.side(axis)

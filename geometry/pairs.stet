@@ -5,8 +5,8 @@ import ./container { Container, Point, Side }
 
 pub data Sphere { center: Point, radius: F64 }
 
-// Wraparound walls tile space with copies of the box. An image names one of those copies, by how
-// many boxes away it is along each axis.
+// Wraparound walls tile space with copies of the container. An image names one of those copies, by
+// how many containers away it is along each axis.
 pub data Image { x: i8 = 0, y: i8 = 0, z: i8 = 0 }
 
 pub inline fn Image.offset(self, lengths: Point) -> Point {
@@ -15,11 +15,11 @@ pub inline fn Image.offset(self, lengths: Point) -> Point {
 
 pub fn Image.opposite(self) -> Image { Image { x: -@x, y: -@y, z: -@z } }
 
-// The first sphere overlaps this image of the second. In a small box, two spheres can meet through
-// several images, and a sphere can meet itself.
+// The first sphere overlaps this image of the second. In a small container, two spheres can meet
+// through several images, and a sphere can meet itself.
 pub data Pair { first: u32, second: u32, image: Image }
 
-// Returns each pair that overlaps or touches, once. The centers have to be in the box.
+// Returns each pair that overlaps or touches, once. The centers have to be in the container.
 pub fn overlapping(box: Container, spheres: [Sphere]) -> List<Pair> {
   cell_list = CellList(box, spheres)
   var pairs = List<Pair>()
@@ -40,11 +40,12 @@ type Member { sphere: Sphere, index: u32 }
 // How one axis is cut into cells.
 type Ruler { cells: Int = 1, cells_per_length: F64 = 0.0, ending: Ending = :stops }
 
-// What comes after a ruler's last cell. One that wraps starts again in the next image of the box.
-// One that folds starts again in the same image, so that places far apart share each cell.
+// What comes after a ruler's last cell. One that wraps starts again in the next image of the
+// container. One that folds starts again in the same image, so that places far apart share each
+// cell.
 type Ending = stops | wraps | folds
 
-// Neighboring cells along one axis, all in the same image of the box.
+// Neighboring cells along one axis, all in the same image of the container.
 type Span { low: Int, high: Int, image: i8 }
 
 fn CellList.new(box: Container, spheres: [Sphere]) -> CellList {
@@ -68,8 +69,8 @@ fn CellList.new(box: Container, spheres: [Sphere]) -> CellList {
   CellList { lengths: box.lengths(), rulers: [x, y, z], starts, members }
 }
 
-// Cuts the box into about one cell for each sphere. The short sides go first, so that the cells
-// that don't fit across a thin box are left for its long sides.
+// Cuts the container into about one cell for each sphere. The short sides go first, so that the
+// cells that don't fit across a thin container are left for its long sides.
 fn rulers_for(box: Container, sphere_count: Int) -> [Ruler; 3] {
   axes = List.filled_by(box.dimensions(), axis => Axis(axis))
   var rulers = [Ruler {}; 3], volume_left = box.volume(), cells_left = F64(sphere_count)

@@ -1,4 +1,5 @@
-// Random boxes and sizes for the tests, and plain geometry that shares nothing with the package's.
+// Random containers and sizes for the tests, and plain geometry that shares nothing with the
+// package's.
 
 import math { tau }
 import random { Rng }
@@ -50,7 +51,8 @@ pub fn random_sizes(edit rng: Rng, count: Size) -> List<F64> {
   List.filled_by(count, _ => (octaves * rng.float()).exp2())
 }
 
-// Returns the offset to each copy of the box that's at most `furthest` boxes away along each axis.
+// Returns the offset to each copy of the container that's at most `furthest` containers away along
+// each axis.
 pub fn offsets(box: Container, furthest: Size) -> List<Point> {
   var all = List<Point>()
   for x in offsets_along(box.x, furthest) {

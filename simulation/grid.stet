@@ -99,7 +99,7 @@ fn nearest_multiple(side: Side, position: F64, step: F64) -> F64 {
 // Returns the greatest scale, up to the given one, at which the grains fit. They may use half of
 // the tolerance, so that an overlap that's only rounding doesn't cost them a target.
 fn fitting_scale(box: Container, bodies: [Body], scale: F64) -> F64 {
-  allowed_overlap = container.tolerance_in_boxes * container.longest_side(box) / 2.0
+  allowed_overlap = container.relative_tolerance * container.longest_side(box) / 2.0
   spheres = bodies.map(body => Sphere { center: body.center, radius: body.share * scale })
   var fitting = scale
   for Pair { first, second, image } in pairs.overlapping(box, spheres) {

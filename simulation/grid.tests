@@ -27,9 +27,7 @@ test "a coordinate stays short of a wraparound side" {
 }
 
 // The grid is only a few steps across, so that many centers are in the last cell by a wall.
-test "no grid point is nearer than the one that a center goes to, in any copy of the box" (
-  seed: u32,
-) {
+test "no grid point is nearer than the one that a center goes to, even across a wall" (seed: u32) {
   var rng = random.new(seed)
   box = samples.random_container(each(samples.Kind.all), edit rng)
   step = container.longest_side(box) / (1.0 + 4.0 * rng.float())

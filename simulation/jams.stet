@@ -8,8 +8,8 @@ import ./stretch { Plan, Report }
 // So it slows to the settling speed while they fly less than this many diameters at a time.
 const tight_flight = 1e-3
 
-// A flight under this share of the box is mostly rounded away. Grains that kept swelling then would
-// sink into each other, so they count as jammed.
+// A flight under this share of the longest side is mostly rounded away. Grains that kept swelling
+// then would sink into each other, so they count as jammed.
 const shortest_flight = 1e-15
 
 // Says whether growth should slow to the settling speed after this stretch. Grains that are hurried

@@ -21,7 +21,7 @@ const brisk_speed = 0.1
 // and a short one for few neighbors.
 const longest_leash = 0.3
 
-// The shortest leash, as a share of the box. It's well above the rounding of a position.
+// The shortest leash, as a share of the longest side. It's well above the rounding of a position.
 const shortest_leash = 1e-12
 
 // The measures of one run, by which its stretches are planned and judged.

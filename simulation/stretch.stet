@@ -13,9 +13,9 @@ import ./neighbors { Neighbor, Neighbors }
 import ./schedule { Schedule }
 
 // A position is rounded by about 1e-16 of its grain's speed times the stretch's clock. So the
-// stretch ends, and the clock starts again, before that product exceeds this many lengths of the
-// box.
-const longest_flight_in_boxes = 16.0
+// stretch ends, and the clock starts again, before that product exceeds this many times the
+// longest side.
+const longest_flight = 16.0
 
 // How many neighbors are looked at together.
 const lanes = 4
@@ -36,7 +36,8 @@ pub data Plan {
 
 pub data Report { elapsed: F64, collisions: Int, reached_collision_limit: Bool }
 
-// Plays one stretch. The grains have to start in the box and apart, and they end that way too.
+// Plays one stretch. The grains have to start in the container and apart, and they end that way
+// too.
 pub fn play(box: Container, edit bodies: [Body], plan: Plan) -> Report {
   require plan.collision_limit >= 0
 
@@ -92,7 +93,7 @@ fn Stretch.new(box: Container, bodies: [Body], plan: Plan) -> Stretch {
     box,
     lengths: box.lengths(),
     has_flat_walls: [box.has_flat_walls(0), box.has_flat_walls(1), box.has_flat_walls(2)],
-    longest_flight: longest_flight_in_boxes * container.longest_side(box),
+    longest_flight: longest_flight * container.longest_side(box),
     plan,
     neighbors: Neighbors(box, bounds),
     homes: bodies.map(body => body.center),

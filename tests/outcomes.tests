@@ -64,7 +64,7 @@ test "a run has stopped gaining only if more budget would change nothing" (seed:
   expect short.outcome == :out_of_budget and short.density <= free.density
 }
 
-test "a run that spends its whole budget says so, unless its grain spans the box" {
+test "a run that spends its whole budget says so, unless its grain spans the container" {
   slow = Options { growth_speed: 1e-30 }
   collision_budget = packed([1.0, 1.0, 1.0], square, slow).collisions
   expect packed([1.0, 1.0, 1.0], square, Options { ..slow, collision_budget }).outcome
@@ -74,7 +74,7 @@ test "a run that spends its whole budget says so, unless its grain spans the box
   expect packed([1.0], looped, Options { collision_budget: 0 }).outcome == :stopped_gaining
 }
 
-test "a run that spends its whole budget says so, if the grid stops its grains spanning the box" {
+test "a run that spends its whole budget says so, if the grid shrinks grains that spanned" {
   (sizes, box) = (equal(20), Container.rectangle(1.0, 24.0, :wraparound))
   fast = Options { growth_speed: 1.0 }
   spent = Options { ..fast, collision_budget: packed(sizes, box, fast, 0).collisions }

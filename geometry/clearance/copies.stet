@@ -1,4 +1,4 @@
-// Lays out the spheres that reach into the box from its copies beyond wraparound walls.
+// Lays out the spheres that reach into the container from its copies beyond wraparound walls.
 
 part of clearance
 
