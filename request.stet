@@ -21,7 +21,8 @@ pub data Options {
   growth_speed: F64 = 0.01,
   // Growth slows to this speed when the grains are nearly jammed, so that they settle into firm
   // contact. Most of a run to a jam is spent here. A higher one is quicker, and leaves more loose.
-  // It can also stop a rare run short of a jam, which a finer jam_gap guards against.
+  // It can also stop a run short of a jam. That's common in a long, narrow container, where even
+  // the default can be too high. A lower speed helps there, and a finer jam_gap doesn't.
   settling_speed: F64 = 0.001,
   // Growth stops when the grains fill this fraction of the open space. With none, it goes on until
   // they jam.
